@@ -1,0 +1,19 @@
+# Notes
+
+## Open questions
+- **Is a quarter turn the same pattern?** SPEC.md names four symmetries, so no. A pattern on a square pallet and its quarter turn get different records, and so do a 1200 × 800 pallet and an 800 × 1200 one. Sites have to agree on which side of the pallet is its length.
+- **Does it matter which way a carton faces, beyond the space that it covers?** We assume not. A 300 × 400 carton laid crosswise is the same as a 400 × 300 one laid lengthwise, and a square carton is the same either way. If labels or flaps matter, the record needs another bit.
+- **How large is a cell?** SPEC.md doesn't say, and the record holds no unit. Sites have to agree on one, such as a millimeter.
+
+## Rules that must always hold
+1. A pattern gives the same bytes, and so the same fingerprint, however it's flipped or turned half around, and in whatever order its cartons are listed.
+2. Different patterns never give the same bytes, and are never merged, even if their fingerprints collide.
+3. Decoding a record gives back the canonical pattern exactly: no carton is lost, added or moved.
+4. Encoding a decoded record gives the same bytes. So a record with unused bits set, with a field out of range, or in any form but the canonical one is refused.
+5. A pattern is refused exactly when two of its cartons overlap or one leaves the pallet.
+6. No pattern or record, however hostile, crashes the program that passes it in.
+7. A fingerprint depends on the library's secret key, so an outsider can't build patterns that collide.
+
+## Other rules
+- Cartons may touch each other and the pallet's edges.
+- A layer with no cartons is a pattern, whatever its carton's size.
