@@ -1,0 +1,60 @@
+// Holds each carton as one number, its code, so that a layer is cheap to sort and compare.
+
+import ./pattern { Illegal, Pattern, Placement, Rectangle, Side }
+
+// From the top, a code has 16 bits of y, 16 of x, and one that's set if the carton is crosswise. So
+// codes sort by y, then by x, and then lengthwise first.
+pub type Code = Int where 0 <= it < 1 << 33
+
+pub const x_step = 2
+pub const y_step = 1 << 17
+
+pub fn x_of(code: Code) -> Int { code % y_step / x_step }
+
+pub fn y_of(code: Code) -> Int { code / y_step }
+
+pub fn is_crosswise(code: Code) -> Bool { code % x_step == 1 }
+
+// The sizes that give codes their meaning. The carton's longer side counts as its length, and a
+// square carton as lengthwise, so that the cells which a carton covers decide its code.
+pub data Frame { pallet: Rectangle, carton: Rectangle } where carton.width <= carton.length
+
+pub fn Frame.of(pattern: Pattern) -> Frame {
+  Rectangle { length, width } = pattern.carton
+  carton = Rectangle { length: max(length, width), width: min(length, width) }
+  Frame { pallet: pattern.pallet, carton }
+}
+
+// How many cells the carton covers along the pallet's length.
+pub fn Frame.x_span(self, code: Code) -> Side {
+  if is_crosswise(code) { @carton.width } else { @carton.length }
+}
+
+// How many cells the carton covers across the pallet.
+pub fn Frame.y_span(self, code: Code) -> Side {
+  if is_crosswise(code) { @carton.length } else { @carton.width }
+}
+
+// Returns the code of each placement, in the pattern's own order.
+pub fn from_pattern(pattern: Pattern) -> List<Code> fails Illegal {
+  var codes = List<Code>()
+  codes.reserve(pattern.placements.size)
+  for index, placement in pattern.placements {
+    code = code_on_pallet(pattern, placement) else fail Illegal.off_pallet(index)
+    codes.push(code)
+  }
+
+  codes
+}
+
+fn code_on_pallet(pattern: Pattern, placement: Placement) -> Code? {
+  Rectangle { length, width } = pattern.carton
+  (x_span, y_span) = match placement.orientation {
+    :lengthwise => (length, width)
+    :crosswise => (width, length)
+  }
+
+  if not (0 <= placement.x <= pattern.pallet.length - x_span) { return none }
+  if not (0 <= placement.y <= pattern.pallet.width - y_span) { return none }
+  placement.y * y_step + placement.x * x_step + Int(x_span < y_span)
+}

@@ -1,0 +1,33 @@
+// A layer pattern, as a planner describes it.
+
+// A number of cells. The upper limit is what a record's 16-bit fields can hold.
+pub type Side = Int where 1 <= it <= 65_535
+
+// The size of a pallet or a carton, seen from above.
+pub data Rectangle { length: Side, width: Side }
+
+// A lengthwise carton has its length along the pallet's length, and a crosswise one across it.
+pub type Orientation = lengthwise | crosswise
+
+// Where one carton lies. `x` counts cells along the pallet's length and `y` across it, both from 0,
+// and they name the carton's cell that's nearest to (0, 0).
+pub data Placement { x: Int, y: Int, orientation: Orientation }
+
+// One layer of equal cartons. The order of the placements doesn't matter.
+pub data Pattern { pallet: Rectangle, carton: Rectangle, placements: List<Placement> }
+
+// One cell of a pallet.
+pub data Cell { x: Int, y: Int }
+
+// Why a pattern is refused: the index of the first placement that leaves the pallet, or else a cell
+// that two cartons cover.
+pub type Illegal = off_pallet(Size) | overlap(Cell)
+
+Illegal is Shown {
+  fn text(self) -> Text {
+    match self {
+      :off_pallet(index) => "the carton at index {index} leaves the pallet"
+      :overlap(cell) => "two cartons overlap at ({cell.x}, {cell.y})"
+    }
+  }
+}

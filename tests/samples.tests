@@ -1,0 +1,47 @@
+// Patterns for the other tests.
+
+import palletprint { Orientation, Pattern, Placement, Rectangle, Side }
+import ./model
+
+pub fn size(length: Side, width: Side) -> Rectangle { Rectangle { length, width } }
+
+pub fn along(x: Int, y: Int) -> Placement { Placement { x, y, orientation: :lengthwise } }
+
+pub fn across(x: Int, y: Int) -> Placement { Placement { x, y, orientation: :crosswise } }
+
+// A pattern of 3 × 2 cartons on an 8 × 5 pallet.
+pub fn small(take placements: List<Placement>) -> Pattern {
+  Pattern { pallet: size(8, 5), carton: size(3, 2), placements }
+}
+
+// Generated patterns are small, so that cartons often touch, collide and mirror each other.
+pub type PalletSide = Int where 1 <= it <= 12
+pub type CartonSide = Int where 1 <= it <= 4
+pub type Position = Int where -1 <= it <= 12
+
+pub data Sketch {
+  pallet: (PalletSide, PalletSide),
+  carton: (CartonSide, CartonSide),
+  spots: List<(Position, Position, Orientation)>,
+}
+
+// Returns the sketch as it is, which is often illegal.
+pub fn Sketch.raw(self) -> Pattern {
+  Pattern {
+    pallet: size(@pallet.0, @pallet.1),
+    carton: size(@carton.0, @carton.1),
+    placements: @spots.map(((x, y, orientation)) => Placement { x, y, orientation }),
+  }
+}
+
+// Returns the sketch without the cartons that don't fit beside the earlier ones.
+pub fn Sketch.legal(self) -> Pattern {
+  raw = @raw()
+  var kept = Pattern { ..raw, placements: [] }
+  for placement in raw.placements {
+    kept.placements.push(placement)
+    if not model.is_legal(kept) { _ = kept.placements.pop() }
+  }
+
+  kept
+}
