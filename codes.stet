@@ -58,3 +58,16 @@ fn code_on_pallet(pattern: Pattern, placement: Placement) -> Code? {
   if not (0 <= placement.y <= pattern.pallet.width - y_span) { return none }
   placement.y * y_step + placement.x * x_step + Int(x_span < y_span)
 }
+
+// Returns the pattern that has these cartons, in this order.
+pub fn to_pattern(frame: Frame, codes: [Code]) -> Pattern {
+  Pattern { pallet: frame.pallet, carton: frame.carton, placements: codes.map(to_placement) }
+}
+
+fn to_placement(code: Code) -> Placement {
+  Placement {
+    x: x_of(code),
+    y: y_of(code),
+    orientation: if is_crosswise(code) { :crosswise } else { :lengthwise },
+  }
+}

@@ -5,6 +5,7 @@ pub module
 import ./codes { Code, Frame }
 import ./overlap
 import ./pattern
+import ./symmetry
 
 pub type Side = pattern.Side
 pub type Rectangle = pattern.Rectangle
@@ -16,6 +17,16 @@ pub type Illegal = pattern.Illegal
 
 // Fails if a carton leaves the pallet, or two cartons overlap.
 pub fn validate(layer: Pattern) fails Illegal { _ = legal_codes(layer) }
+
+// Returns the one form that stands for a pattern and all its flips and turns. Its carton's length
+// is the longer side, and its placements are in order of y and then x.
+pub fn canonical(layer: Pattern) -> Pattern fails Illegal {
+  codes.to_pattern(Frame.of(layer), canonical_codes(layer))
+}
+
+fn canonical_codes(layer: Pattern) -> List<Code> fails Illegal {
+  symmetry.least_image(Frame.of(layer), legal_codes(layer))
+}
 
 // Returns the cartons' codes, sorted.
 fn legal_codes(layer: Pattern) -> List<Code> fails Illegal {

@@ -16,6 +16,14 @@ pub data Placement { x: Int, y: Int, orientation: Orientation }
 // One layer of equal cartons. The order of the placements doesn't matter.
 pub data Pattern { pallet: Rectangle, carton: Rectangle, placements: List<Placement> }
 
+// The four symmetries of a rectangle, by the axes that they reverse.
+pub table Symmetry | reverses_x: Bool | reverses_y: Bool {
+  unchanged        | false            | false
+  end_for_end      | true             | false
+  side_to_side     | false            | true
+  half_turn        | true             | true
+}
+
 // One cell of a pallet.
 pub data Cell { x: Int, y: Int }
 

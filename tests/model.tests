@@ -1,6 +1,6 @@
 // A slow, plain version of the package, written from SPEC.md. It calls none of the package's code.
 
-import palletprint { Cell, Pattern, Placement }
+import palletprint { Cell, Pattern, Placement, Rectangle }
 
 // Returns the cells that a carton covers along the pallet, and across it.
 fn spans(pattern: Pattern, placement: Placement) -> (Int, Int) {
@@ -32,4 +32,61 @@ pub fn is_legal(pattern: Pattern) -> Bool {
   pattern.placements.all(a => {
     pattern.placements.all(b => cartons_over(pattern, Cell { x: a.x, y: b.y }) <= 1)
   })
+}
+
+pub fn end_for_end(pattern: Pattern) -> Pattern {
+  placements = pattern.placements.map(each => {
+    Placement { ..each, x: pattern.pallet.length - spans(pattern, each).0 - each.x }
+  })
+
+  Pattern { ..pattern, placements }
+}
+
+pub fn side_to_side(pattern: Pattern) -> Pattern {
+  placements = pattern.placements.map(each => {
+    Placement { ..each, y: pattern.pallet.width - spans(pattern, each).1 - each.y }
+  })
+
+  Pattern { ..pattern, placements }
+}
+
+pub fn four_versions(pattern: Pattern) -> List<Pattern> {
+  [pattern, end_for_end(pattern), side_to_side(pattern), end_for_end(side_to_side(pattern))]
+}
+
+// Describes the same cartons, with their length and width exchanged.
+pub fn renamed(pattern: Pattern) -> Pattern {
+  carton = Rectangle { length: pattern.carton.width, width: pattern.carton.length }
+  placements = pattern.placements.map(each => {
+    Placement {
+      ..each,
+      orientation: if each.orientation is :lengthwise { :crosswise } else { :lengthwise },
+    }
+  })
+
+  Pattern { ..pattern, carton, placements }
+}
+
+fn reading_order(placement: Placement) -> (Int, Int, Bool) {
+  (placement.y, placement.x, placement.orientation is :crosswise)
+}
+
+fn tidied(pattern: Pattern) -> Pattern {
+  var tidy = if pattern.carton.length < pattern.carton.width {
+    renamed(pattern)
+  } else {
+    copy pattern
+  }
+
+  if tidy.carton.length == tidy.carton.width {
+    for edit placement in tidy.placements { placement.orientation = :lengthwise }
+  }
+
+  tidy.placements.sort_by(reading_order)
+  tidy
+}
+
+pub fn canonical(pattern: Pattern) -> Pattern {
+  versions = four_versions(pattern).map(tidied)
+  versions.sorted_by(version => version.placements.map(reading_order))[0]
 }
