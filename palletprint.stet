@@ -5,6 +5,7 @@ pub module
 import ./codes { Code, Frame }
 import ./overlap
 import ./pattern
+import ./record
 import ./symmetry
 
 pub type Side = pattern.Side
@@ -23,6 +24,14 @@ pub fn validate(layer: Pattern) fails Illegal { _ = legal_codes(layer) }
 pub fn canonical(layer: Pattern) -> Pattern fails Illegal {
   codes.to_pattern(Frame.of(layer), canonical_codes(layer))
 }
+
+// Returns the record of a pattern's canonical form.
+pub fn encode(layer: Pattern) -> List<u8> fails Illegal {
+  record.pack(Frame.of(layer), canonical_codes(layer))
+}
+
+// Whether one pattern is the other, flipped or turned half around if need be.
+pub fn is_same(a: Pattern, b: Pattern) -> Bool fails Illegal { encode(a) == encode(b) }
 
 fn canonical_codes(layer: Pattern) -> List<Code> fails Illegal {
   symmetry.least_image(Frame.of(layer), legal_codes(layer))

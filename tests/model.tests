@@ -90,3 +90,28 @@ pub fn canonical(pattern: Pattern) -> Pattern {
   versions = four_versions(pattern).map(tidied)
   versions.sorted_by(version => version.placements.map(reading_order))[0]
 }
+
+fn bits_of(number: Int, width: Int) -> List<Int> { List.filled_by(width, i => (number >> i) % 2) }
+
+fn width_for(largest: Int) -> Int {
+  var width = 0
+  while (1 << width) <= largest { width += 1 }
+  width
+}
+
+// Writes a pattern just as it's given, one bit at a time, even if it isn't legal or canonical.
+pub fn packed(pattern: Pattern) -> List<u8> {
+  Pattern { pallet, carton, placements } = pattern
+  var bits =
+    [pallet.length, pallet.width, carton.length, carton.width].flat_map(side => bits_of(side, 16))
+  bits += bits_of(placements.size, 32)
+  for placement in placements {
+    bits.push(Int(placement.orientation is :crosswise))
+    bits += bits_of(placement.x, width_for(pallet.length - carton.width))
+    bits += bits_of(placement.y, width_for(pallet.width - carton.width))
+  }
+
+  var bytes = List.filled((bits.size + 7) / 8, u8(0))
+  for at, bit in bits { bytes[at / 8] += u8(bit << (at % 8)) }
+  bytes
+}

@@ -34,9 +34,10 @@ pub fn Sketch.raw(self) -> Pattern {
   }
 }
 
-// Returns the sketch without the cartons that don't fit beside the earlier ones.
-pub fn Sketch.legal(self) -> Pattern {
-  raw = @raw()
+pub fn Sketch.legal(self) -> Pattern { without_misfits(@raw()) }
+
+// Drops the cartons that don't fit beside the earlier ones.
+fn without_misfits(raw: Pattern) -> Pattern {
   var kept = Pattern { ..raw, placements: [] }
   for placement in raw.placements {
     kept.placements.push(placement)
@@ -44,4 +45,20 @@ pub fn Sketch.legal(self) -> Pattern {
   }
 
   kept
+}
+
+// A few cartons on a pallet of any size, so that fields of every width are tried.
+pub data Sprawl { pallet: Rectangle, carton: Rectangle, spots: List<(u16, u16, Orientation)> }
+
+pub fn Sprawl.legal(self) -> Pattern {
+  carton = size((@carton.length - 1) % @pallet.length + 1, (@carton.width - 1) % @pallet.width + 1)
+  placements = @spots.map(((x, y, orientation)) => {
+    Placement {
+      x: x % (@pallet.length - carton.length + 1),
+      y: y % (@pallet.width - carton.width + 1),
+      orientation,
+    }
+  })
+
+  without_misfits(Pattern { pallet: @pallet, carton, placements })
 }
