@@ -35,6 +35,15 @@ pub fn Frame.y_span(self, code: Code) -> Side {
   if is_crosswise(code) { @carton.length } else { @carton.width }
 }
 
+pub fn Frame.is_on_pallet(self, code: Code) -> Bool {
+  x_of(code) + @x_span(code) <= @pallet.length and y_of(code) + @y_span(code) <= @pallet.width
+}
+
+// Whether the code says crosswise of a square carton, which `from_pattern` never does.
+pub fn Frame.is_turned_square(self, code: Code) -> Bool {
+  is_crosswise(code) and @carton.length == @carton.width
+}
+
 // Returns the code of each placement, in the pattern's own order.
 pub fn from_pattern(pattern: Pattern) -> List<Code> fails Illegal {
   var codes = List<Code>()

@@ -15,6 +15,7 @@ pub type Placement = pattern.Placement
 pub type Pattern = pattern.Pattern
 pub type Cell = pattern.Cell
 pub type Illegal = pattern.Illegal
+pub type Damaged = record.Damaged
 
 // Fails if a carton leaves the pallet, or two cartons overlap.
 pub fn validate(layer: Pattern) fails Illegal { _ = legal_codes(layer) }
@@ -28,6 +29,21 @@ pub fn canonical(layer: Pattern) -> Pattern fails Illegal {
 // Returns the record of a pattern's canonical form.
 pub fn encode(layer: Pattern) -> List<u8> fails Illegal {
   record.pack(Frame.of(layer), canonical_codes(layer))
+}
+
+// Returns the canonical pattern that a record holds. It accepts only bytes that `encode` could have
+// returned, since a second record of one pattern would get a second fingerprint.
+pub fn decode(bytes: [u8]) -> Pattern fails Damaged {
+  (frame, stored) = record.unpack(bytes)
+  for index, code in stored {
+    if not frame.is_on_pallet(code) { fail :illegal(:off_pallet(index)) }
+    if frame.is_turned_square(code) { fail :not_canonical }
+  }
+
+  if not stored.is_sorted() { fail :not_canonical }
+  if overlap.find(frame, stored) is some(cell) { fail :illegal(:overlap(cell)) }
+  if not symmetry.is_least(frame, stored) { fail :not_canonical }
+  codes.to_pattern(frame, stored)
 }
 
 // Whether one pattern is the other, flipped or turned half around if need be.

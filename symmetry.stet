@@ -13,6 +13,9 @@ pub fn least_image(frame: Frame, sorted: [Code]) -> List<Code> {
   least
 }
 
+// Whether the codes are their own canonical image, on the same conditions.
+pub fn is_least(frame: Frame, sorted: [Code]) -> Bool { least_image(frame, sorted) == sorted }
+
 fn keep_lesser(edit least: List<Code>, take other: List<Code>) {
   if other < least { least = other }
 }
