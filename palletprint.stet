@@ -3,6 +3,7 @@
 pub module
 
 import ./codes { Code, Frame }
+import ./fingerprints
 import ./overlap
 import ./pattern
 import ./record
@@ -16,6 +17,7 @@ pub type Pattern = pattern.Pattern
 pub type Cell = pattern.Cell
 pub type Illegal = pattern.Illegal
 pub type Damaged = record.Damaged
+pub type Key = fingerprints.Key
 
 // Fails if a carton leaves the pallet, or two cartons overlap.
 pub fn validate(layer: Pattern) fails Illegal { _ = legal_codes(layer) }

@@ -1,6 +1,6 @@
 // Patterns for the other tests.
 
-import palletprint { Orientation, Pattern, Placement, Rectangle, Side }
+import palletprint { Key, Orientation, Pattern, Placement, Rectangle, Side }
 import ./model
 
 pub fn size(length: Side, width: Side) -> Rectangle { Rectangle { length, width } }
@@ -61,4 +61,9 @@ pub fn Sprawl.legal(self) -> Pattern {
   })
 
   without_misfits(Pattern { pallet: @pallet, carton, placements })
+}
+
+// The key whose bytes count up from `first`.
+pub fn key_from(first: u8) -> Key {
+  Key.of(List.filled_by(16, i => first +% u8(i))) else panic("a key has 16 bytes")
 }
