@@ -4,6 +4,7 @@ pub module
 
 import ./codes { Code, Frame }
 import ./fingerprints
+import ./library
 import ./overlap
 import ./pattern
 import ./record
@@ -18,6 +19,8 @@ pub type Cell = pattern.Cell
 pub type Illegal = pattern.Illegal
 pub type Damaged = record.Damaged
 pub type Key = fingerprints.Key
+pub type Library = library.Library
+pub type Entry = library.Entry
 
 // Fails if a carton leaves the pallet, or two cartons overlap.
 pub fn validate(layer: Pattern) fails Illegal { _ = legal_codes(layer) }
