@@ -1,0 +1,32 @@
+// Runs the largest pallet through the built package, with the most cartons that a test has time
+// for, and with the cartons that make the search for overlaps slowest.
+
+import palletprint { Pattern, Placement, decode, encode }
+import ../bench/layers { grid }
+
+fn check(holds: Bool, what: Str) {
+  if not holds { panic("it isn't true that {what}") }
+}
+
+// The pattern's cartons have to be lengthwise.
+fn check_layer(take pattern: Pattern) {
+  record = encode(pattern)
+  decoded = decode(record)
+  check(decoded.placements.size == pattern.placements.size, "every carton reads back")
+  check(encode(decoded) == record, "the same bytes come back")
+
+  last_x = pattern.pallet.length - pattern.carton.length
+  last_y = pattern.pallet.width - pattern.carton.width
+  turned =
+    pattern.placements.map(each => Placement { ..each, x: last_x - each.x, y: last_y - each.y })
+  check(encode(Pattern { ..pattern, placements: turned }) == record, "a half turn changes nothing")
+
+  pattern.placements.push(pattern.placements[0])
+  _ = encode(pattern) catch :overlap(_) { return }
+  panic("a repeated carton was accepted")
+}
+
+fn main() {
+  check_layer(grid((65_535, 65_535), (64, 64), :lengthwise))
+  check_layer(grid((65_535, 65_535), (65_535, 1), :lengthwise))
+}
