@@ -1,5 +1,6 @@
 // Holds each carton as one number, its code, so that a layer is cheap to sort and compare.
 
+import ./meaning { Footprint, all_on_pallet, footprint, footprints }
 import ./pattern { Illegal, Pattern, Placement, Rectangle, Side }
 
 // From the top, a code has 16 bits of y, 16 of x, and one that's set if the carton is crosswise. So
@@ -44,11 +45,40 @@ pub fn Frame.is_turned_square(self, code: Code) -> Bool {
   is_crosswise(code) and @carton.length == @carton.width
 }
 
+// The cells that a code stands for.
+pub spec fn Frame.footprint(self, code: Code) -> Footprint {
+  Footprint {
+    x_start: x_of(code),
+    x_end: x_of(code) + @x_span(code),
+    y_start: y_of(code),
+    y_end: y_of(code) + @y_span(code),
+  }
+}
+
+pub spec fn Frame.footprints(self, codes: [Code]) -> [Footprint] {
+  codes.map(code => @footprint(code))
+}
+
+// Whether each code is one that a carton on the pallet could have.
+pub spec fn Frame.holds(self, codes: [Code]) -> Bool {
+  every code in codes { @is_on_pallet(code) and not @is_turned_square(code) }
+}
+
 // Returns the code of each placement, in the pattern's own order.
 pub fn from_pattern(pattern: Pattern) -> List<Code> fails Illegal {
+  spec frame = Frame.of(pattern)
+
+  claim succeeds == all_on_pallet(pattern)
+  claim if succeeds {
+    frame.holds(result) and frame.footprints(result) == footprints(pattern)
+  }
+
   var codes = List<Code>()
   codes.reserve(pattern.placements.size)
   for index, placement in pattern.placements {
+    invariant codes.size == index and frame.holds(codes)
+    invariant every i in 0..index { frame.footprint(codes[i]) == footprints(pattern)[i] }
+
     code = code_on_pallet(pattern, placement) else fail Illegal.off_pallet(index)
     codes.push(code)
   }
@@ -57,6 +87,14 @@ pub fn from_pattern(pattern: Pattern) -> List<Code> fails Illegal {
 }
 
 fn code_on_pallet(pattern: Pattern, placement: Placement) -> Code? {
+  spec frame = Frame.of(pattern)
+  spec cells = footprint(pattern.carton, placement)
+
+  claim (result is not none) == cells.is_inside(pattern.pallet)
+  claim if result is some(code) {
+    frame.is_on_pallet(code) and not frame.is_turned_square(code) and frame.footprint(code) == cells
+  }
+
   Rectangle { length, width } = pattern.carton
   (x_span, y_span) = match placement.orientation {
     :lengthwise => (length, width)

@@ -5,6 +5,7 @@ pub module
 import ./codes { Code, Frame }
 import ./fingerprints
 import ./library
+import ./meaning { footprints, is_legal }
 import ./overlap
 import ./pattern
 import ./record
@@ -23,7 +24,11 @@ pub type Library = library.Library
 pub type Entry = library.Entry
 
 // Fails if a carton leaves the pallet, or two cartons overlap.
-pub fn validate(layer: Pattern) fails Illegal { _ = legal_codes(layer) }
+pub fn validate(layer: Pattern) fails Illegal {
+  claim succeeds == is_legal(layer)
+
+  _ = legal_codes(layer)
+}
 
 // Returns the one form that stands for a pattern and all its flips and turns. Its carton's length
 // is the longer side, and its placements are in order of y and then x.
@@ -60,6 +65,12 @@ fn canonical_codes(layer: Pattern) -> List<Code> fails Illegal {
 
 // Returns the cartons' codes, sorted.
 fn legal_codes(layer: Pattern) -> List<Code> fails Illegal {
+  spec frame = Frame.of(layer)
+
+  claim succeeds == is_legal(layer)
+  claim if succeeds { frame.holds(result) and result.sorted((a, b) => a < b) }
+  claim if succeeds { is_permutation(frame.footprints(result), footprints(layer)) }
+
   var sorted = codes.from_pattern(layer)
   sorted.sort()
   if overlap.find(Frame.of(layer), sorted) is some(cell) { fail :overlap(cell) }
