@@ -1,6 +1,6 @@
 // Holds each carton as one number, its code, so that a layer is cheap to sort and compare.
 
-import ./meaning { Footprint, all_on_pallet, footprint, footprints }
+import ./meaning { Footprint, all_on_pallet, footprint, footprints, none_overlap }
 import ./pattern { Illegal, Pattern, Placement, Rectangle, Side }
 
 // From the top, a code has 16 bits of y, 16 of x, and one that's set if the carton is crosswise. So
@@ -117,4 +117,13 @@ fn to_placement(code: Code) -> Placement {
     y: y_of(code),
     orientation: if is_crosswise(code) { :crosswise } else { :lengthwise },
   }
+}
+
+// No two cartons start at one cell, so a record's count has room for any legal layer.
+pub proof fn count_is_limited(frame: Frame, codes: [Code]) {
+  require frame.holds(codes), none_overlap(frame.footprints(codes))
+
+  claim codes.size < 1 << 32
+
+  pigeonhole_in_range(codes, code => code / x_step, 0, (1 << 32) - 1)
 }

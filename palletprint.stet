@@ -60,6 +60,8 @@ pub fn decode(bytes: [u8]) -> Pattern fails Damaged {
 pub fn is_same(a: Pattern, b: Pattern) -> Bool fails Illegal { encode(a) == encode(b) }
 
 fn canonical_codes(layer: Pattern) -> List<Code> fails Illegal {
+  claim if succeeds { Frame.of(layer).holds(result) and result.size < 1 << 32 }
+
   symmetry.least_image(Frame.of(layer), legal_codes(layer))
 }
 
@@ -69,10 +71,12 @@ fn legal_codes(layer: Pattern) -> List<Code> fails Illegal {
 
   claim succeeds == is_legal(layer)
   claim if succeeds { frame.holds(result) and result.sorted((a, b) => a < b) }
+  claim if succeeds { result.size < 1 << 32 }
   claim if succeeds { is_permutation(frame.footprints(result), footprints(layer)) }
 
   var sorted = codes.from_pattern(layer)
   sorted.sort()
   if overlap.find(Frame.of(layer), sorted) is some(cell) { fail :overlap(cell) }
+  proof codes.count_is_limited(frame, sorted)
   sorted
 }

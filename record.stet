@@ -8,7 +8,9 @@
 // x has just enough bits for the pallet's length less the carton's shorter side, which is as far
 // as a carton can go, and y for the pallet's width less that side.
 
-import cursor/low_bits
+part proofs/record
+
+import cursor/low_bits { bit_at, number_at }
 import ./codes { Code, Frame, y_step }
 import ./pattern { Illegal, Rectangle, Side }
 
@@ -49,8 +51,41 @@ fn record_size(frame: Frame, count: u32) -> Size {
   header_size + (Int(count) * (low_width(frame) + y_width(frame)) + 7) / 8
 }
 
-// Returns the record of these cartons, which have to be on the pallet.
+// The bit at which a carton's fields start.
+spec fn start_of(frame: Frame, index: Int) -> Int {
+  8 * header_size + index * (low_width(frame) + y_width(frame))
+}
+
+spec fn has_header(bytes: [u8], frame: Frame, count: Int) -> Bool {
+  bytes.size >= header_size
+    and little_endian(bytes[0..2]) == frame.pallet.length
+    and little_endian(bytes[2..4]) == frame.pallet.width
+    and little_endian(bytes[4..6]) == frame.carton.length
+    and little_endian(bytes[6..8]) == frame.carton.width
+    and little_endian(bytes[8..12]) == count
+}
+
+spec fn code_at(bytes: [u8], frame: Frame, index: Int) -> Int {
+  start = start_of(frame, index)
+  number_at(bytes, start, low_width(frame))
+    + y_step * number_at(bytes, start + low_width(frame), y_width(frame))
+}
+
+// Whether the bytes are the record of these cartons, in the format at the top of this file.
+pub spec fn spells(bytes: [u8], frame: Frame, codes: [Code]) -> Bool {
+  end = start_of(frame, codes.size)
+  has_header(bytes, frame, codes.size)
+    and bytes.size == (end + 7) / 8
+    and every i in 0..codes.size { code_at(bytes, frame, i) == codes[i] }
+    and number_at(bytes, end, 8 * bytes.size - end) == 0
+}
+
+// Returns the record of these cartons.
 pub fn pack(frame: Frame, codes: [Code]) -> List<u8> {
+  proved require frame.holds(codes) and codes.size < 1 << 32
+
+  claim spells(result, frame, codes)
+
   count = u32(codes.size)
   var header = List<u8>()
   header.reserve(record_size(frame, count))
@@ -63,16 +98,52 @@ pub fn pack(frame: Frame, codes: [Code]) -> List<u8> {
   low = low_width(frame)
   high = y_width(frame)
   var writer = low_bits.Writer.append_to(header)
-  for code in codes {
-    writer.put(code % y_step, low)
-    writer.put(code / y_step, high)
+  for index, code in codes {
+    invariant has_header(writer.out, frame, count)
+    invariant writer.position() == start_of(frame, index)
+    invariant every i in 0..index { written_code(writer, frame, i) == codes[i] }
+
+    spec before = writer
+    put_carton(edit writer, code, low, high)
+    proof fields_fit(frame, code)
+    prove every i in 0..index { written_code(writer, frame, i) == codes[i] } by {
+      written_code_stays(before, writer, frame, i, index)
+    }
   }
 
+  spec unpadded = writer
+  writer.align()
+  prove every i in 0..count { code_at(writer.out, frame, i) == codes[i] } by {
+    written_code_reads_back(unpadded, writer, frame, i, count)
+  }
+
+  proof padding_is_zero(unpadded, writer)
   writer.finish()
+}
+
+inline fn put_carton(edit writer: low_bits.Writer, code: Code, low: Width, high: Width) {
+  spec start = (old writer).position()
+
+  claim writer.out.starts_with(old writer.out) and writer.extends(old writer)
+  claim writer.position() == start + low + high
+  claim writer.number_at(start, low) == code % y_step % pow2(low)
+  claim writer.number_at(start + low, high) == code / y_step % pow2(high)
+
+  writer.put(code % y_step, low)
+  spec between = writer
+  writer.put(code / y_step, high)
+  proof written_number_stays(between, writer, start, low)
 }
 
 // Returns what a record's fields hold. It doesn't look at where the cartons lie.
 pub fn unpack(bytes: [u8]) -> (Frame, List<Code>) fails Damaged {
+  claim if succeeds { spells(bytes, result.0, result.1) }
+  claim every frame: Frame {
+    every codes: List<Code> {
+      if spells(bytes, frame, codes) { succeeds }
+    }
+  }
+
   if bytes.size < header_size { fail :truncated }
   pallet = Rectangle { length: side_at(bytes, 0), width: side_at(bytes, 2) }
   carton = Rectangle { length: side_at(bytes, 4), width: side_at(bytes, 6) }
@@ -86,15 +157,17 @@ pub fn unpack(bytes: [u8]) -> (Frame, List<Code>) fails Damaged {
 
   low = low_width(frame)
   high = y_width(frame)
-  var reader = low_bits.reader(bytes[header_size..])
-  var codes = List<Code>()
+  var codes = List<Code>(), position = 8 * header_size
   codes.reserve(count)
-  for _ in 0..count {
-    below_y = read_field(edit reader, low)
-    codes.push(read_field(edit reader, high) * y_step + below_y)
+  for index in 0..count {
+    invariant position == start_of(frame, index) and codes.size == index
+    invariant every i in 0..index { code_at(bytes, frame, i) == codes[i] }
+
+    codes.push(field_at(bytes, position, low) + y_step * field_at(bytes, position + low, high))
+    position += low + high
   }
 
-  if reader.align() != 0 { fail :unused_bits_set }
+  if field_at(bytes, position, 8 * bytes.size - position) != 0 { fail :unused_bits_set }
   (frame, codes)
 }
 
@@ -102,6 +175,10 @@ fn side_at(bytes: [u8], at: Size) -> Side fails Damaged {
   Side.of(bytes.load_le16(at)) else fail :bad_sides
 }
 
-inline fn read_field(edit reader: low_bits.Reader, width: Width) -> Int fails Damaged {
-  reader.unsigned(width) catch _ { fail :truncated }
+inline fn field_at(bytes: [u8], position: Size, width: Width) -> Int {
+  claim result == number_at(bytes, position, width) and 0 <= result < 1 << width
+
+  word = low_bits.peek_at(bytes, position)
+  proof low_bits.buffer_has_number(word, bytes, position, 64 - (position & 7), width)
+  Int(word & ((u64(1) << width) - 1))
 }

@@ -4,8 +4,10 @@
 import ./codes { Code, Frame, x_of, x_step, y_of, y_step }
 import ./pattern { Symmetry }
 
-// Returns the canonical image. The codes have to be sorted, and their cartons on the pallet.
+// Returns the canonical image. The codes have to be sorted.
 pub fn least_image(frame: Frame, sorted: [Code]) -> List<Code> {
+  claim if frame.holds(sorted) { frame.holds(result) and result.size == sorted.size }
+
   var least = copy sorted
   keep_lesser(edit least, image(frame, sorted, :end_for_end))
   keep_lesser(edit least, image(frame, sorted, :side_to_side))
@@ -21,6 +23,8 @@ fn keep_lesser(edit least: List<Code>, take other: List<Code>) {
 }
 
 fn image(frame: Frame, codes: [Code], symmetry: Symmetry) -> List<Code> {
+  claim if frame.holds(codes) { frame.holds(result) and result.size == codes.size }
+
   var moved = codes.map(code => mirror(frame, code, symmetry))
   moved.sort()
   moved

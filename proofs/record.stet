@@ -1,0 +1,171 @@
+// Lemmas about the bits of a record.
+
+part of record
+
+// `code_at`, for bits that are still in a writer.
+spec fn written_code(writer: low_bits.Writer, frame: Frame, index: Int) -> Int {
+  start = start_of(frame, index)
+  writer.number_at(start, low_width(frame))
+    + y_step * writer.number_at(start + low_width(frame), y_width(frame))
+}
+
+// A carton that's on the pallet loses no bits to its fields' widths.
+proof fn fields_fit(frame: Frame, code: Code) {
+  require frame.is_on_pallet(code)
+
+  claim code % y_step < pow2(low_width(frame)) and code / y_step < pow2(y_width(frame))
+
+  pow2_is_shift(low_width(frame))
+  pow2_is_shift(y_width(frame))
+}
+
+proof fn written_number_stays(
+  before: low_bits.Writer,
+  after: low_bits.Writer,
+  start: Int,
+  width: Int,
+) {
+  require after.extends(before), 0 <= start, start + width <= before.position()
+
+  claim after.number_at(start, width) == before.number_at(start, width)
+
+  low_bits.matching_bits_give_same_number(
+    after.out,
+    after.out.size,
+    after.buffer,
+    before.out,
+    before.out.size,
+    before.buffer,
+    before.position(),
+    start,
+    width,
+  )
+}
+
+proof fn written_code_stays(
+  before: low_bits.Writer,
+  after: low_bits.Writer,
+  frame: Frame,
+  index: Int,
+  count: Int,
+) {
+  require after.extends(before), 0 <= index < count, before.position() == start_of(frame, count)
+
+  claim written_code(after, frame, index) == written_code(before, frame, index)
+
+  written_number_stays(before, after, start_of(frame, index), low_width(frame))
+  written_number_stays(before, after, start_of(frame, index) + low_width(frame), y_width(frame))
+}
+
+proof fn written_code_reads_back(
+  before: low_bits.Writer,
+  padded: low_bits.Writer,
+  frame: Frame,
+  index: Int,
+  count: Int,
+) {
+  require padded.is_padding_of(before), padded.out.size == (before.position() + 7) / 8
+  require 0 <= index < count, before.position() == start_of(frame, count)
+
+  claim code_at(padded.out, frame, index) == written_code(before, frame, index)
+
+  start = start_of(frame, index)
+  low = low_width(frame)
+  low_bits.written_number_reads_back(
+    padded.out, before.out, before.out.size, before.buffer, start, low,
+  )
+  low_bits.written_number_reads_back(
+    padded.out,
+    before.out,
+    before.out.size,
+    before.buffer,
+    start + low,
+    y_width(frame),
+  )
+}
+
+proof fn padding_is_zero(before: low_bits.Writer, padded: low_bits.Writer) {
+  require padded.is_padding_of(before), padded.out.size == (before.position() + 7) / 8
+
+  claim number_at(padded.out, before.position(), 8 * padded.out.size - before.position()) == 0
+
+  low_bits.same_bits_give_same_number(
+    padded.out,
+    before.position(),
+    [],
+    0,
+    8 * padded.out.size - before.position(),
+  )
+}
+
+// A record holds only one layer.
+pub proof fn one_layer_per_record(
+  bytes: [u8],
+  frame: Frame,
+  codes: [Code],
+  other_frame: Frame,
+  others: [Code],
+) {
+  require spells(bytes, frame, codes), spells(bytes, other_frame, others)
+
+  claim frame == other_frame and codes == others
+}
+
+// A layer has only one record, since no bit is left free.
+pub proof fn one_record_per_layer(a: [u8], b: [u8], frame: Frame, codes: [Code]) {
+  require spells(a, frame, codes), spells(b, frame, codes)
+
+  claim a == b
+
+  end = start_of(frame, codes.size)
+  same_codes_have_same_bits(a, b, frame, codes.size)
+  same_number_has_same_bits(a, b, end, 8 * a.size - end)
+  prove every at in header_size..a.size { a[at] == b[at] } by {
+    low_bits.same_bits_give_same_number(a, 8 * at, b, 8 * at, 8)
+    low_bits.byte_is_number(a, at)
+    low_bits.byte_is_number(b, at)
+  }
+
+  same_headers(a, b, frame, codes.size)
+}
+
+proof fn same_headers(a: [u8], b: [u8], frame: Frame, count: Int) {
+  require has_header(a, frame, count), has_header(b, frame, count)
+
+  claim every at in 0..header_size { a[at] == b[at] }
+
+  little_endian_same(a[0..2], b[0..2])
+  little_endian_same(a[2..4], b[2..4])
+  little_endian_same(a[4..6], b[4..6])
+  little_endian_same(a[6..8], b[6..8])
+  little_endian_same(a[8..12], b[8..12])
+}
+
+spec fn same_bits(a: [u8], b: [u8], start: Int, end: Int) -> Bool {
+  every at in start..end { bit_at(a, at) == bit_at(b, at) }
+}
+
+proof fn same_number_has_same_bits(a: [u8], b: [u8], start: Int, width: Int) {
+  require number_at(a, start, width) == number_at(b, start, width)
+  decreases max(width, 0)
+
+  claim same_bits(a, b, start, start + width)
+
+  if width > 0 { same_number_has_same_bits(a, b, start + 1, width - 1) }
+}
+
+proof fn same_codes_have_same_bits(a: [u8], b: [u8], frame: Frame, count: Int) {
+  require 0 <= count, every i in 0..count { code_at(a, frame, i) == code_at(b, frame, i) }
+  decreases count
+
+  claim same_bits(a, b, 8 * header_size, start_of(frame, count))
+
+  if count > 0 {
+    start = start_of(frame, count - 1)
+    same_codes_have_same_bits(a, b, frame, count - 1)
+    prove code_at(a, frame, count - 1) == code_at(b, frame, count - 1)
+    pow2_grows(low_width(frame), 17)
+    same_number_has_same_bits(a, b, start, low_width(frame))
+    same_number_has_same_bits(a, b, start + low_width(frame), y_width(frame))
+  }
+}
