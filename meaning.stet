@@ -1,7 +1,9 @@
 // What patterns mean, in the words that the package's claims use. It knows nothing of codes or
 // records, and calls none of the code that it judges.
 
-import ./pattern { Pattern, Placement, Rectangle }
+part proofs/meaning
+
+import ./pattern { Pattern, Placement, Rectangle, Symmetry }
 
 // The cells that a carton covers, which are `x_start..x_end` by `y_start..y_end`.
 pub spec data Footprint { x_start: Int, x_end: Int, y_start: Int, y_end: Int }
@@ -40,4 +42,39 @@ pub spec fn all_on_pallet(pattern: Pattern) -> Bool {
 
 pub spec fn is_legal(pattern: Pattern) -> Bool {
   all_on_pallet(pattern) and none_overlap(footprints(pattern))
+}
+
+pub spec fn Footprint.end_for_end(self, pallet: Rectangle) -> Footprint {
+  Footprint { ..self, x_start: pallet.length - @x_end, x_end: pallet.length - @x_start }
+}
+
+pub spec fn Footprint.side_to_side(self, pallet: Rectangle) -> Footprint {
+  Footprint { ..self, y_start: pallet.width - @y_end, y_end: pallet.width - @y_start }
+}
+
+pub spec fn Footprint.moved(self, pallet: Rectangle, symmetry: Symmetry) -> Footprint {
+  match symmetry {
+    :unchanged => self
+    :end_for_end => @end_for_end(pallet)
+    :side_to_side => @side_to_side(pallet)
+    :half_turn => @end_for_end(pallet).side_to_side(pallet)
+  }
+}
+
+pub spec fn all_moved(pallet: Rectangle, cartons: [Footprint], symmetry: Symmetry) -> [Footprint] {
+  cartons.map(carton => carton.moved(pallet, symmetry))
+}
+
+// Whether some symmetry turns the cartons of `a` into those of `b`, in any order.
+pub spec fn are_versions(pallet: Rectangle, a: [Footprint], b: [Footprint]) -> Bool {
+  any symmetry: Symmetry { is_permutation(all_moved(pallet, a, symmetry), b) }
+}
+
+// Whether two patterns are the same up to symmetry. Either side of a carton may be called its
+// length.
+pub spec fn are_alike(a: Pattern, b: Pattern) -> Bool {
+  a.pallet == b.pallet
+    and (a.carton == b.carton
+      or a.carton.length == b.carton.width and a.carton.width == b.carton.length)
+    and are_versions(a.pallet, footprints(a), footprints(b))
 }

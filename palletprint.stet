@@ -2,10 +2,12 @@
 
 pub module
 
+part proofs/laws
+
 import ./codes { Code, Frame }
 import ./fingerprints
 import ./library
-import ./meaning { footprints, is_legal }
+import ./meaning { are_alike, are_versions, footprints, is_legal }
 import ./overlap
 import ./pattern
 import ./record
@@ -38,6 +40,11 @@ pub fn canonical(layer: Pattern) -> Pattern fails Illegal {
 
 // Returns the record of a pattern's canonical form.
 pub fn encode(layer: Pattern) -> List<u8> fails Illegal {
+  claim succeeds == is_legal(layer)
+  claim if succeeds {
+    record.spells(result, Frame.of(layer), canonical_codes(layer))
+  }
+
   record.pack(Frame.of(layer), canonical_codes(layer))
 }
 
@@ -52,17 +59,38 @@ pub fn decode(bytes: [u8]) -> Pattern fails Damaged {
 
   if not stored.is_sorted() { fail :not_canonical }
   if overlap.find(frame, stored) is some(cell) { fail :illegal(:overlap(cell)) }
+  proof codes.count_is_limited(frame, stored)
   if not symmetry.is_least(frame, stored) { fail :not_canonical }
   codes.to_pattern(frame, stored)
 }
 
 // Whether one pattern is the other, flipped or turned half around if need be.
-pub fn is_same(a: Pattern, b: Pattern) -> Bool fails Illegal { encode(a) == encode(b) }
+pub fn is_same(a: Pattern, b: Pattern) -> Bool fails Illegal {
+  claim succeeds == (is_legal(a) and is_legal(b))
+  claim if succeeds { result == are_alike(a, b) } by { same_bytes_exactly_if_alike(a, b) }
+
+  encode(a) == encode(b)
+}
 
 fn canonical_codes(layer: Pattern) -> List<Code> fails Illegal {
-  claim if succeeds { Frame.of(layer).holds(result) and result.size < 1 << 32 }
+  spec frame = Frame.of(layer)
 
-  symmetry.least_image(Frame.of(layer), legal_codes(layer))
+  claim succeeds == is_legal(layer)
+  claim if succeeds {
+    symmetry.is_canonical(frame, result)
+      and are_versions(layer.pallet, footprints(layer), frame.footprints(result))
+  }
+
+  sorted = legal_codes(layer)
+  least = symmetry.least_image(Frame.of(layer), sorted)
+  proof meaning.reordering_is_version(layer.pallet, footprints(layer), frame.footprints(sorted))
+  proof meaning.versions_chain(
+    layer.pallet,
+    footprints(layer),
+    frame.footprints(sorted),
+    frame.footprints(least),
+  )
+  least
 }
 
 // Returns the cartons' codes, sorted.
@@ -70,8 +98,7 @@ fn legal_codes(layer: Pattern) -> List<Code> fails Illegal {
   spec frame = Frame.of(layer)
 
   claim succeeds == is_legal(layer)
-  claim if succeeds { frame.holds(result) and result.sorted((a, b) => a < b) }
-  claim if succeeds { result.size < 1 << 32 }
+  claim if succeeds { symmetry.is_tidy(frame, result) }
   claim if succeeds { is_permutation(frame.footprints(result), footprints(layer)) }
 
   var sorted = codes.from_pattern(layer)
