@@ -108,6 +108,8 @@ fn code_on_pallet(pattern: Pattern, placement: Placement) -> Code? {
 
 // Returns the pattern that has these cartons, in this order.
 pub fn to_pattern(frame: Frame, codes: [Code]) -> Pattern {
+  claim Frame.of(result) == frame and footprints(result) == frame.footprints(codes)
+
   Pattern { pallet: frame.pallet, carton: frame.carton, placements: codes.map(to_placement) }
 }
 

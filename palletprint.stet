@@ -7,7 +7,7 @@ part proofs/laws
 import ./codes { Code, Frame }
 import ./fingerprints
 import ./library
-import ./meaning { are_alike, are_versions, footprints, is_legal }
+import ./meaning { are_alike, are_versions, footprints, is_legal, none_overlap }
 import ./overlap
 import ./pattern
 import ./record
@@ -35,6 +35,9 @@ pub fn validate(layer: Pattern) fails Illegal {
 // Returns the one form that stands for a pattern and all its flips and turns. Its carton's length
 // is the longer side, and its placements are in order of y and then x.
 pub fn canonical(layer: Pattern) -> Pattern fails Illegal {
+  claim succeeds == is_legal(layer)
+  claim if succeeds { are_alike(layer, result) }
+
   codes.to_pattern(Frame.of(layer), canonical_codes(layer))
 }
 
@@ -51,16 +54,7 @@ pub fn encode(layer: Pattern) -> List<u8> fails Illegal {
 // Returns the canonical pattern that a record holds. It accepts only bytes that `encode` could have
 // returned, since a second record of one pattern would get a second fingerprint.
 pub fn decode(bytes: [u8]) -> Pattern fails Damaged {
-  (frame, stored) = record.unpack(bytes)
-  for index, code in stored {
-    if not frame.is_on_pallet(code) { fail :illegal(:off_pallet(index)) }
-    if frame.is_turned_square(code) { fail :not_canonical }
-  }
-
-  if not stored.is_sorted() { fail :not_canonical }
-  if overlap.find(frame, stored) is some(cell) { fail :illegal(:overlap(cell)) }
-  proof codes.count_is_limited(frame, stored)
-  if not symmetry.is_least(frame, stored) { fail :not_canonical }
+  (frame, stored) = read_record(bytes)
   codes.to_pattern(frame, stored)
 }
 
@@ -106,4 +100,40 @@ fn legal_codes(layer: Pattern) -> List<Code> fails Illegal {
   if overlap.find(Frame.of(layer), sorted) is some(cell) { fail :overlap(cell) }
   proof codes.count_is_limited(frame, sorted)
   sorted
+}
+
+// Whether the bytes are the record of a legal layer in its canonical form.
+spec fn is_record_of(bytes: [u8], frame: Frame, stored: [Code]) -> Bool {
+  record.spells(bytes, frame, stored)
+    and symmetry.is_canonical(frame, stored)
+    and none_overlap(frame.footprints(stored))
+}
+
+fn read_record(bytes: [u8]) -> (Frame, List<Code>) fails Damaged {
+  claim if succeeds { is_record_of(bytes, result.0, result.1) }
+  claim every sizes: Frame {
+    every cartons: List<Code> {
+      if is_record_of(bytes, sizes, cartons) { succeeds and result == (sizes, cartons) }
+    }
+  }
+
+  (frame, stored) = record.unpack(bytes)
+  prove every sizes: Frame {
+    every cartons: List<Code> {
+      if record.spells(bytes, sizes, cartons) { sizes == frame and cartons == stored }
+    }
+  } by {
+    record.one_layer_per_record(bytes, frame, stored, sizes, cartons)
+  }
+
+  for index, code in stored {
+    if not frame.is_on_pallet(code) { fail :illegal(:off_pallet(index)) }
+    if frame.is_turned_square(code) { fail :not_canonical }
+  }
+
+  if not stored.is_sorted() { fail :not_canonical }
+  if overlap.find(frame, stored) is some(cell) { fail :illegal(:overlap(cell)) }
+  proof codes.count_is_limited(frame, stored)
+  if not symmetry.is_least(frame, stored) { fail :not_canonical }
+  (frame, stored)
 }

@@ -25,3 +25,29 @@ pub proof fn same_bytes_exactly_if_alike(a: Pattern, b: Pattern) {
     }
   }
 }
+
+// Decoding a pattern's record gives back its canonical form.
+pub proof fn decoding_undoes_encoding(layer: Pattern) {
+  claim if is_legal(layer) { decode(encode(layer)) == canonical(layer) }
+
+  if is_legal(layer) {
+    frame = Frame.of(layer)
+    least = canonical_codes(layer)
+    meaning.versions_stay_apart(layer.pallet, footprints(layer), frame.footprints(least))
+    prove is_record_of(encode(layer), frame, least)
+  }
+}
+
+// Encoding what was decoded gives the same bytes. So `decode` refuses all that `encode` can't
+// write.
+pub proof fn encoding_undoes_decoding(bytes: [u8]) {
+  claim if decode(bytes) returns layer { encode(layer) == bytes }
+
+  if read_record(bytes) returns found {
+    (frame, stored) = found
+    layer = codes.to_pattern(frame, stored)
+    prove is_legal(layer)
+    symmetry.one_canonical_version(frame, stored, canonical_codes(layer))
+    record.one_record_per_layer(encode(layer), bytes, frame, stored)
+  }
+}
