@@ -8,6 +8,9 @@ pub type Key { bytes: secret [u8; 16] }
 // Returns the key with these bytes, or none unless there are 16. They have to be unpredictable, as
 // those of `Random.bytes(16)` are. Keep them for as long as you keep any fingerprint.
 pub fn Key.of(bytes: [u8]) -> Key? {
+  claim (result is not none) == (bytes.size == 16)
+  claim if result is some(key) { key.bytes[..] == bytes }
+
   if bytes.size != 16 { return none }
   var kept = [u8(0); 16]
   kept.copy_from(bytes)
@@ -16,4 +19,8 @@ pub fn Key.of(bytes: [u8]) -> Key? {
 
 // Returns SipHash-2-4 of a record. Two records may share a fingerprint by chance, so compare the
 // records themselves before you merge them.
-pub fn Key.fingerprint(self, record: [u8]) -> u64 { siphash.siphash(reveal @bytes, record) }
+pub fn Key.fingerprint(self, record: [u8]) -> u64 {
+  claim result == siphash.siphash_spec(@bytes, record, 2, 4)
+
+  siphash.siphash(reveal @bytes, record)
+}

@@ -1,36 +1,80 @@
 // A library of patterns, indexed by fingerprint, which holds each pattern once.
 
+import ./meaning { is_legal }
 import ./palletprint { Damaged, Illegal, Key, Pattern, decode, encode }
 
 // A pattern's id is its position in `records`, and never changes.
 pub type Library { key: Key, pub readonly records: List<List<u8>>, index: Map<u64, List<Size>> }
+  // No record is held twice, and each is listed under its fingerprint.
+  claim every i in 0..@records.size {
+    every j in 0..i { @records[i] != @records[j] }
+  }
+  claim every id, record in @records {
+    @index.get(@key.fingerprint(record)) is some(ids) and ids.has(id)
+  }
+  claim every _, ids in @index {
+    every id in ids { id < @records.size }
+  }
 
 // What became of a pattern that was offered to a library, and the id that it has there.
 pub type Entry = added(Size) | duplicate(Size)
 
+// Whether the entry is a true account of offering a record to a library.
+spec fn was_entered(before: [List<u8>], record: [u8], entry: Entry, after: [List<u8>]) -> Bool {
+  match entry {
+    :added(id) => not before.has(record) and id == before.size and after == before + [record]
+    :duplicate(id) => id < before.size and before[id] == record and after == before
+  }
+}
+
 pub fn Library.new(take key: Key) -> Library { Library { key, records: [], index: Map() } }
 
 // Adds a pattern, unless the library already has it or one of its flips or turns.
-pub fn Library.add(edit self, pattern: Pattern) -> Entry fails Illegal { @insert(encode(pattern)) }
+pub fn Library.add(edit self, pattern: Pattern) -> Entry fails Illegal {
+  claim succeeds == is_legal(pattern)
+  claim if succeeds { was_entered(old @records, encode(pattern), result, @records) }
+  claim if fails { @records == old @records }
+
+  @insert(encode(pattern))
+}
 
 // Does the same for a record, such as one from another library, which may have another key.
 pub fn Library.add_record(edit self, record: [u8]) -> Entry fails Damaged {
+  claim succeeds == (decode(record) succeeds)
+  claim if succeeds { was_entered(old @records, record, result, @records) }
+  claim if fails { @records == old @records }
+
   _ = decode(record)
   @insert(record)
 }
 
 // Returns the id of a pattern, in whichever symmetry it was added.
 pub fn Library.find(self, pattern: Pattern) -> Size? fails Illegal {
+  claim succeeds == is_legal(pattern)
+  claim if succeeds {
+    if result is some(id) {
+      @records.get(id) == encode(pattern)
+    } else {
+      not @records.has(encode(pattern))
+    }
+  }
+
   record = encode(pattern)
   @id_of(record, @key.fingerprint(record))
 }
 
 // Returns the ids of the patterns that have a fingerprint. There's hardly ever more than one.
 pub fn Library.with_fingerprint(self, fingerprint: u64) -> List<Size> {
+  claim every id, record in @records {
+    if @key.fingerprint(record) == fingerprint { result.has(id) }
+  }
+
   @index.get(fingerprint) else []
 }
 
 fn Library.insert(edit self, take record: List<u8>) -> Entry {
+  claim was_entered(old @records, old record, result, @records)
+
   fingerprint = @key.fingerprint(record)
   if @id_of(record, fingerprint) is some(id) { return :duplicate(id) }
   id = @records.size
