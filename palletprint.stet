@@ -2,6 +2,11 @@
 
 pub module
 
+// A release has to prove every claim, and that no pattern or record can crash or hang a caller.
+must be proved
+must not panic
+must terminate
+
 part proofs/laws
 
 import ./codes { Code, Frame }

@@ -172,6 +172,8 @@ pub fn unpack(bytes: [u8]) -> (Frame, List<Code>) fails Damaged {
 }
 
 fn side_at(bytes: [u8], at: Size) -> Side fails Damaged {
+  require at + 2 <= bytes.size
+
   Side.of(bytes.load_le16(at)) else fail :bad_sides
 }
 
