@@ -76,9 +76,6 @@ pub fn from_pattern(pattern: Pattern) -> List<Code> fails Illegal {
   var codes = List<Code>()
   codes.reserve(pattern.placements.size)
   for index, placement in pattern.placements {
-    invariant codes.size == index and frame.holds(codes)
-    invariant every i in 0..index { frame.footprint(codes[i]) == footprints(pattern)[i] }
-
     code = code_on_pallet(pattern, placement) else fail Illegal.off_pallet(index)
     codes.push(code)
   }

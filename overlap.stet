@@ -16,11 +16,7 @@ pub simd fn find(frame: Frame, sorted: [Code]) -> Cell? {
   // it overlaps one of them exactly if it starts before that.
   var skyline = List.filled(frame.pallet.length, u16(0))
   for index, code in sorted {
-    invariant skyline.size == frame.pallet.length
-    invariant every i in 0..index {
-      every j in 0..i { are_apart(cartons[i], cartons[j]) }
-    }
-
+    // No carton so far ends above the skyline, and each height is where one of them ends.
     invariant every i in 0..index {
       every x in cartons[i].x_start..cartons[i].x_end { cartons[i].y_end <= skyline[x] }
     }

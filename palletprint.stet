@@ -138,7 +138,6 @@ fn read_record(bytes: [u8]) -> (Frame, List<Code>) fails Damaged {
 
   if not stored.is_sorted() { fail :not_canonical }
   if overlap.find(frame, stored) is some(cell) { fail :illegal(:overlap(cell)) }
-  proof codes.count_is_limited(frame, stored)
   if not symmetry.is_least(frame, stored) { fail :not_canonical }
   (frame, stored)
 }

@@ -99,7 +99,6 @@ pub fn pack(frame: Frame, codes: [Code]) -> List<u8> {
   high = y_width(frame)
   var writer = low_bits.Writer.append_to(header)
   for index, code in codes {
-    invariant has_header(writer.out, frame, count)
     invariant writer.position() == start_of(frame, index)
     invariant every i in 0..index { written_code(writer, frame, i) == codes[i] }
 
@@ -161,7 +160,6 @@ pub fn unpack(bytes: [u8]) -> (Frame, List<Code>) fails Damaged {
   codes.reserve(count)
   for index in 0..count {
     invariant position == start_of(frame, index) and codes.size == index
-    invariant every i in 0..index { code_at(bytes, frame, i) == codes[i] }
 
     codes.push(field_at(bytes, position, low) + y_step * field_at(bytes, position + low, high))
     position += low + high

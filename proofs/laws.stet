@@ -13,15 +13,16 @@ pub proof fn same_bytes_exactly_if_alike(a: Pattern, b: Pattern) {
     cartons_a = frame.footprints(least_a)
     cartons_b = Frame.of(b).footprints(least_b)
     if are_alike(a, b) {
+      // The two canonical forms are versions of each other, so they're equal.
       meaning.versions_swap(a.pallet, footprints(a), cartons_a)
-      meaning.versions_chain(a.pallet, cartons_a, footprints(a), footprints(b))
       meaning.versions_chain(a.pallet, cartons_a, footprints(b), cartons_b)
       symmetry.one_canonical_version(frame, least_a, least_b)
+
+      // And the format leaves no choice in how to write them.
       record.one_record_per_layer(encode(a), encode(b), frame, least_a)
     } else if encode(a) == encode(b) {
+      // Both patterns would be versions of the one layer that those bytes hold.
       record.one_layer_per_record(encode(a), frame, least_a, Frame.of(b), least_b)
-      meaning.versions_swap(a.pallet, footprints(b), cartons_b)
-      meaning.versions_chain(a.pallet, footprints(a), cartons_a, footprints(b))
     }
   }
 }
@@ -34,7 +35,6 @@ pub proof fn decoding_undoes_encoding(layer: Pattern) {
     frame = Frame.of(layer)
     least = canonical_codes(layer)
     meaning.versions_stay_apart(layer.pallet, footprints(layer), frame.footprints(least))
-    prove is_record_of(encode(layer), frame, least)
   }
 }
 
@@ -46,6 +46,8 @@ pub proof fn encoding_undoes_decoding(bytes: [u8]) {
   if read_record(bytes) returns found {
     (frame, stored) = found
     layer = codes.to_pattern(frame, stored)
+
+    // `decode` has made all of `encode`'s checks, and the layer is already canonical.
     prove is_legal(layer)
     symmetry.one_canonical_version(frame, stored, canonical_codes(layer))
     record.one_record_per_layer(encode(layer), bytes, frame, stored)

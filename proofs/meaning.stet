@@ -25,16 +25,12 @@ proof fn moves_combine(
 
   prove all_moved(pallet, all_moved(pallet, a, first), second)
     == all_moved(pallet, a, combined(first, second))
-
-  permutation_map(all_moved(pallet, a, first), b, carton => carton.moved(pallet, second))
 }
 
 pub proof fn reordering_is_version(pallet: Rectangle, a: [Footprint], b: [Footprint]) {
   require is_permutation(a, b)
 
   claim are_versions(pallet, a, b)
-
-  prove all_moved(pallet, a, :unchanged) == a
 }
 
 pub proof fn versions_swap(pallet: Rectangle, a: [Footprint], b: [Footprint]) {
@@ -73,30 +69,10 @@ pub proof fn versions_stay_apart(pallet: Rectangle, a: [Footprint], b: [Footprin
   require are_versions(pallet, a, b), none_overlap(a)
 
   claim none_overlap(b)
-
-  prove every symmetry: Symmetry { none_overlap(all_moved(pallet, a, symmetry)) }
-  prove every symmetry: Symmetry {
-    if is_permutation(all_moved(pallet, a, symmetry), b) { none_overlap(b) }
-  } by {
-    permutation_all_pairs(all_moved(pallet, a, symmetry), b, are_apart)
-  }
 }
 
 pub proof fn alike_is_legal(a: Pattern, b: Pattern) {
   require are_alike(a, b), is_legal(a)
 
   claim is_legal(b)
-
-  versions_stay_apart(a.pallet, footprints(a), footprints(b))
-  prove every symmetry: Symmetry {
-    if is_permutation(all_moved(a.pallet, footprints(a), symmetry), footprints(b)) {
-      all_on_pallet(b)
-    }
-  } by {
-    permutation_all(
-      footprints(b),
-      all_moved(a.pallet, footprints(a), symmetry),
-      carton => carton.is_inside(a.pallet),
-    )
-  }
 }

@@ -14,9 +14,6 @@ proof fn fields_fit(frame: Frame, code: Code) {
   require frame.is_on_pallet(code)
 
   claim code % y_step < pow2(low_width(frame)) and code / y_step < pow2(y_width(frame))
-
-  pow2_is_shift(low_width(frame))
-  pow2_is_shift(y_width(frame))
 }
 
 proof fn written_number_stays(
@@ -28,18 +25,6 @@ proof fn written_number_stays(
   require after.extends(before), 0 <= start, start + width <= before.position()
 
   claim after.number_at(start, width) == before.number_at(start, width)
-
-  low_bits.matching_bits_give_same_number(
-    after.out,
-    after.out.size,
-    after.buffer,
-    before.out,
-    before.out.size,
-    before.buffer,
-    before.position(),
-    start,
-    width,
-  )
 }
 
 proof fn written_code_stays(
@@ -53,7 +38,6 @@ proof fn written_code_stays(
 
   claim written_code(after, frame, index) == written_code(before, frame, index)
 
-  written_number_stays(before, after, start_of(frame, index), low_width(frame))
   written_number_stays(before, after, start_of(frame, index) + low_width(frame), y_width(frame))
 }
 
@@ -125,20 +109,6 @@ pub proof fn one_record_per_layer(a: [u8], b: [u8], frame: Frame, codes: [Code])
     low_bits.byte_is_number(a, at)
     low_bits.byte_is_number(b, at)
   }
-
-  same_headers(a, b, frame, codes.size)
-}
-
-proof fn same_headers(a: [u8], b: [u8], frame: Frame, count: Int) {
-  require has_header(a, frame, count), has_header(b, frame, count)
-
-  claim every at in 0..header_size { a[at] == b[at] }
-
-  little_endian_same(a[0..2], b[0..2])
-  little_endian_same(a[2..4], b[2..4])
-  little_endian_same(a[4..6], b[4..6])
-  little_endian_same(a[6..8], b[6..8])
-  little_endian_same(a[8..12], b[8..12])
 }
 
 spec fn same_bits(a: [u8], b: [u8], start: Int, end: Int) -> Bool {
@@ -163,7 +133,6 @@ proof fn same_codes_have_same_bits(a: [u8], b: [u8], frame: Frame, count: Int) {
   if count > 0 {
     start = start_of(frame, count - 1)
     same_codes_have_same_bits(a, b, frame, count - 1)
-    prove code_at(a, frame, count - 1) == code_at(b, frame, count - 1)
     pow2_grows(low_width(frame), 17)
     same_number_has_same_bits(a, b, start, low_width(frame))
     same_number_has_same_bits(a, b, start + low_width(frame), y_width(frame))

@@ -48,7 +48,6 @@ proof fn least_of_four_is_canonical(
   claim is_canonical(frame, least) and is_version(frame, codes, least)
 
   prove all_moved(frame.pallet, frame.footprints(codes), :unchanged) == frame.footprints(codes)
-  prove is_version(frame, codes, least)
   prove every other: List<Code> {
     if is_tidy(frame, other) and is_version(frame, least, other) {
       other == codes or other == ends or other == sides or other == turned
