@@ -2,8 +2,9 @@
 
 import siphash
 
-// A library's secret. It can't be printed, logged or compared.
-pub type Key { bytes: secret [u8; 16] }
+// A library's secret. Its field is private, so a caller can't print, log or compare it. Marking it
+// `secret` as well would make every user grant this package `may reveal`, to pass it to siphash.
+pub type Key { bytes: [u8; 16] }
 
 // Returns the key with these bytes, or none unless there are 16. They have to be unpredictable, as
 // those of `Random.bytes(16)` are. Keep them for as long as you keep any fingerprint.
@@ -22,5 +23,5 @@ pub fn Key.of(bytes: [u8]) -> Key? {
 pub fn Key.fingerprint(self, record: [u8]) -> u64 {
   claim result == siphash.siphash_spec(@bytes, record, 2, 4)
 
-  siphash.siphash(reveal @bytes, record)
+  siphash.siphash(@bytes, record)
 }
