@@ -11,6 +11,7 @@ part proofs/laws
 
 import ./codes { Code, Frame }
 import ./fingerprints
+import ./format
 import ./library
 import ./meaning { are_alike, are_versions, footprints, is_legal, none_overlap }
 import ./overlap

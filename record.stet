@@ -11,7 +11,8 @@
 part proofs/record
 
 import cursor/low_bits { bit_at, number_at }
-import ./codes { Code, Frame, y_step }
+import ./codes { Code, Frame, to_pattern, y_step }
+import ./format
 import ./pattern { Illegal, Rectangle, Side }
 
 const header_size = 12

@@ -27,6 +27,15 @@ pub proof fn same_bytes_exactly_if_alike(a: Pattern, b: Pattern) {
   }
 }
 
+// A record is the pattern's canonical form, in exactly the format that README.md gives.
+pub proof fn records_follow_format(layer: Pattern) {
+  claim if is_legal(layer) { format.holds(encode(layer), canonical(layer)) }
+
+  if is_legal(layer) {
+    record.spelling_follows_format(encode(layer), Frame.of(layer), canonical_codes(layer))
+  }
+}
+
 // Decoding a pattern's record gives back its canonical form.
 pub proof fn decoding_undoes_encoding(layer: Pattern) {
   claim if is_legal(layer) { decode(encode(layer)) == canonical(layer) }
