@@ -18,20 +18,31 @@ pub fn is_on_pallet(pattern: Pattern, placement: Placement) -> Bool {
     and placement.y + across <= pattern.pallet.width
 }
 
+fn covers(pattern: Pattern, placement: Placement, cell: Cell) -> Bool {
+  (along, across) = spans(pattern, placement)
+  placement.x <= cell.x < placement.x + along and placement.y <= cell.y < placement.y + across
+}
+
 pub fn cartons_over(pattern: Pattern, cell: Cell) -> Int {
-  pattern.placements.count(placement => {
-    (along, across) = spans(pattern, placement)
-    placement.x <= cell.x < placement.x + along and placement.y <= cell.y < placement.y + across
-  })
+  pattern.placements.count(placement => covers(pattern, placement, cell))
+}
+
+// If two cartons overlap, the corner of what they share has the greater x and the greater y.
+fn overlap(pattern: Pattern, a: Placement, b: Placement) -> Bool {
+  corner = Cell { x: max(a.x, b.x), y: max(a.y, b.y) }
+  covers(pattern, a, corner) and covers(pattern, b, corner)
+}
+
+pub fn fits_beside(pattern: Pattern, others: [Placement], placement: Placement) -> Bool {
+  is_on_pallet(pattern, placement) and not others.any(other => overlap(pattern, other, placement))
 }
 
 pub fn is_legal(pattern: Pattern) -> Bool {
-  if not pattern.placements.all(placement => is_on_pallet(pattern, placement)) { return false }
+  for index, placement in pattern.placements {
+    if not fits_beside(pattern, pattern.placements[..index], placement) { return false }
+  }
 
-  // If two cartons overlap, the corner of what they share has the x of one and the y of one.
-  pattern.placements.all(a => {
-    pattern.placements.all(b => cartons_over(pattern, Cell { x: a.x, y: b.y }) <= 1)
-  })
+  true
 }
 
 pub fn end_for_end(pattern: Pattern) -> Pattern {

@@ -38,13 +38,12 @@ pub fn Sketch.legal(self) -> Pattern { without_misfits(@raw()) }
 
 // Drops the cartons that don't fit beside the earlier ones.
 fn without_misfits(raw: Pattern) -> Pattern {
-  var kept = Pattern { ..raw, placements: [] }
+  var kept = List<Placement>()
   for placement in raw.placements {
-    kept.placements.push(placement)
-    if not model.is_legal(kept) { _ = kept.placements.pop() }
+    if model.fits_beside(raw, kept, placement) { kept.push(placement) }
   }
 
-  kept
+  Pattern { ..raw, placements: kept }
 }
 
 // A few cartons on a pallet of any size, so that fields of every width are tried.
