@@ -2,7 +2,41 @@
 // It shares no function or constant with the code that it judges, and has to stay that way.
 
 import cursor/low_bits { number_at }
-import ./pattern { Pattern }
+import ./meaning { are_alike }
+import ./pattern { Pattern, Placement }
+
+// Cartons are listed by y, then by x, and then lengthwise first.
+pub spec fn comes_before(a: Placement, b: Placement) -> Bool {
+  if a.y != b.y { return a.y < b.y }
+  if a.x != b.x { return a.x < b.x }
+  a.orientation is :lengthwise and b.orientation is :crosswise
+}
+
+// Whether the carton's longer side is its length, a square carton is lengthwise, and the cartons
+// are listed in order.
+pub spec fn is_tidy(layer: Pattern) -> Bool {
+  layer.carton.width <= layer.carton.length
+    and every placement in layer.placements {
+      layer.carton.width < layer.carton.length or placement.orientation is :lengthwise
+    }
+    and every i in 0..layer.placements.size {
+      every j in 0..i { not comes_before(layer.placements[i], layer.placements[j]) }
+    }
+}
+
+// Whether `a` has the earlier carton at the first place where the lists differ, as in a dictionary.
+pub spec fn is_listed_before(a: [Placement], b: [Placement]) -> Bool {
+  any at in 0..min(a.size, b.size) { a[..at] == b[..at] and comes_before(a[at], b[at]) }
+}
+
+// Whether this is the version that a record holds: the first of the tidy ones.
+pub spec fn is_canonical(layer: Pattern) -> Bool {
+  is_tidy(layer) and every other: Pattern {
+    if is_tidy(other) and are_alike(layer, other) {
+      not is_listed_before(other.placements, layer.placements)
+    }
+  }
+}
 
 // How many bits it takes to write every number from 0 to `largest`.
 pub spec fn bits_for(largest: Int) -> Int {

@@ -7,7 +7,7 @@ must be proved
 must not panic
 must terminate
 
-part proofs/laws
+part proofs/form, proofs/laws
 
 import ./codes { Code, Frame }
 import ./fingerprints
@@ -42,9 +42,11 @@ pub fn validate(layer: Pattern) fails Illegal {
 // is the longer side, and its placements are in order of y and then x.
 pub fn canonical(layer: Pattern) -> Pattern fails Illegal {
   claim succeeds == is_legal(layer)
-  claim if succeeds { are_alike(layer, result) }
+  claim if succeeds { are_alike(layer, result) and format.is_canonical(result) }
 
-  codes.to_pattern(Frame.of(layer), canonical_codes(layer))
+  least = canonical_codes(layer)
+  proof least_codes_are_canonical(Frame.of(layer), least)
+  codes.to_pattern(Frame.of(layer), least)
 }
 
 // Returns the record of a pattern's canonical form.
