@@ -12,9 +12,21 @@ pub type Library { key: Key, pub readonly records: List<List<u8>>, index: Map<u6
   claim every id, record in @records {
     @index.get(@key.fingerprint(record)) is some(ids) and ids.has(id)
   }
-  claim every _, ids in @index {
-    every id in ids { id < @records.size }
+  // Nothing else is listed there, and nothing twice.
+  claim every fingerprint, ids in @index {
+    every id in ids {
+      id < @records.size and @key.fingerprint(@records[id]) == fingerprint
+    }
   }
+  claim every _, ids in @index {
+    every i in 0..ids.size {
+      every j in 0..i { ids[j] < ids[i] }
+    }
+  }
+  // Only canonical records get in, so no pattern is held under two different ones.
+  claim every record in @records { decode(record) succeeds }
+  // Saved fingerprints stay good, since the key never changes.
+  claim every method { identical(@key, old @key) }
 
 // What became of a pattern that was offered to a library, and the id that it has there.
 pub type Entry = added(Size) | duplicate(Size)
@@ -27,7 +39,11 @@ spec fn was_entered(before: [List<u8>], record: [u8], entry: Entry, after: [List
   }
 }
 
-pub fn Library.new(take key: Key) -> Library { Library { key, records: [], index: Map() } }
+pub fn Library.new(take key: Key) -> Library {
+  claim identical(result.key, old key) and result.records.is_empty()
+
+  Library { key, records: [], index: Map() }
+}
 
 // Adds a pattern, unless the library already has it or one of its flips or turns.
 pub fn Library.add(edit self, pattern: Pattern) -> Entry fails Illegal {
@@ -35,6 +51,7 @@ pub fn Library.add(edit self, pattern: Pattern) -> Entry fails Illegal {
   claim if succeeds { was_entered(old @records, encode(pattern), result, @records) }
   claim if fails { @records == old @records }
 
+  proof palletprint.decoding_undoes_encoding(pattern)
   @insert(encode(pattern))
 }
 
@@ -63,16 +80,27 @@ pub fn Library.find(self, pattern: Pattern) -> Size? fails Illegal {
   @id_of(record, @key.fingerprint(record))
 }
 
-// Returns the ids of the patterns that have a fingerprint. There's hardly ever more than one.
+// Returns the ids of the patterns that have a fingerprint, lowest first. There's hardly ever more
+// than one.
 pub fn Library.with_fingerprint(self, fingerprint: u64) -> List<Size> {
   claim every id, record in @records {
     if @key.fingerprint(record) == fingerprint { result.has(id) }
+  }
+
+  claim every id in result {
+    id < @records.size and @key.fingerprint(@records[id]) == fingerprint
+  }
+
+  claim every i in 0..result.size {
+    every j in 0..i { result[j] < result[i] }
   }
 
   @index.get(fingerprint) else []
 }
 
 fn Library.insert(edit self, take record: List<u8>) -> Entry {
+  proved require decode(record) succeeds
+
   claim was_entered(old @records, old record, result, @records)
 
   fingerprint = @key.fingerprint(record)
