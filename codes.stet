@@ -1,6 +1,6 @@
 // Holds each carton as one number, its code, so that a layer is cheap to sort and compare.
 
-import ./meaning { Footprint, all_on_pallet, footprint, footprints, none_overlap }
+import ./meaning { Footprint, all_on_pallet, footprint, footprints, is_true_of, none_overlap }
 import ./pattern { Illegal, Pattern, Placement, Rectangle, Side }
 
 // From the top, a code has 16 bits of y, 16 of x, and one that's set if the carton is crosswise. So
@@ -69,6 +69,7 @@ pub fn from_pattern(pattern: Pattern) -> List<Code> fails Illegal {
   spec frame = Frame.of(pattern)
 
   claim succeeds == all_on_pallet(pattern)
+  claim if fails problem { is_true_of(problem, pattern) }
   claim if succeeds {
     frame.holds(result) and frame.footprints(result) == footprints(pattern)
   }

@@ -1,6 +1,6 @@
 // A library of patterns, indexed by fingerprint, which holds each pattern once.
 
-import ./meaning { is_legal }
+import ./meaning { is_legal, is_true_of }
 import ./palletprint { Damaged, Illegal, Key, Pattern, decode, encode }
 
 // A pattern's id is its position in `records`, and never changes.
@@ -48,6 +48,7 @@ pub fn Library.new(take key: Key) -> Library {
 // Adds a pattern, unless the library already has it or one of its flips or turns.
 pub fn Library.add(edit self, pattern: Pattern) -> Entry fails Illegal {
   claim succeeds == is_legal(pattern)
+  claim if fails problem { is_true_of(problem, pattern) }
   claim if succeeds { was_entered(old @records, encode(pattern), result, @records) }
   claim if fails { @records == old @records }
 
@@ -68,6 +69,7 @@ pub fn Library.add_record(edit self, record: [u8]) -> Entry fails Damaged {
 // Returns the id of a pattern, in whichever symmetry it was added.
 pub fn Library.find(self, pattern: Pattern) -> Size? fails Illegal {
   claim succeeds == is_legal(pattern)
+  claim if fails problem { is_true_of(problem, pattern) }
   claim if succeeds {
     if result is some(id) {
       @records.get(id) == encode(pattern)

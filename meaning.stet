@@ -3,7 +3,7 @@
 
 part proofs/meaning
 
-import ./pattern { Pattern, Placement, Rectangle, Symmetry }
+import ./pattern { Cell, Illegal, Pattern, Placement, Rectangle, Symmetry }
 
 // The cells that a carton covers, which are `x_start..x_end` by `y_start..y_end`.
 pub spec data Footprint { x_start: Int, x_end: Int, y_start: Int, y_end: Int }
@@ -42,6 +42,26 @@ pub spec fn all_on_pallet(pattern: Pattern) -> Bool {
 
 pub spec fn is_legal(pattern: Pattern) -> Bool {
   all_on_pallet(pattern) and none_overlap(footprints(pattern))
+}
+
+pub spec fn Footprint.covers(self, cell: Cell) -> Bool {
+  @x_start <= cell.x < @x_end and @y_start <= cell.y < @y_end
+}
+
+pub spec fn is_covered_twice(cartons: [Footprint], cell: Cell) -> Bool {
+  cartons.count(carton => carton.covers(cell)) >= 2
+}
+
+// Whether a refusal tells the truth about a pattern. It names the first carton that leaves the
+// pallet, or if none does, a cell that two cartons cover.
+pub spec fn is_true_of(problem: Illegal, pattern: Pattern) -> Bool {
+  cartons = footprints(pattern)
+  match problem {
+    :off_pallet(index) => index < cartons.size
+      and not cartons[index].is_inside(pattern.pallet)
+      and every earlier in 0..index { cartons[earlier].is_inside(pattern.pallet) }
+    :overlap(cell) => all_on_pallet(pattern) and is_covered_twice(cartons, cell)
+  }
 }
 
 pub spec fn Footprint.end_for_end(self, pallet: Rectangle) -> Footprint {

@@ -1,7 +1,7 @@
 // Finds overlapping cartons in one sweep across the pallet, without comparing every pair.
 
 import ./codes { Code, Frame, x_of, y_of }
-import ./meaning { are_apart, none_overlap }
+import ./meaning { is_covered_twice, none_overlap }
 import ./pattern { Cell }
 
 // Returns a cell that two cartons cover, if there is one.
@@ -11,6 +11,7 @@ pub simd fn find(frame: Frame, sorted: [Code]) -> Cell? {
   spec cartons = frame.footprints(sorted)
 
   claim (result is none) == none_overlap(cartons)
+  claim if result is some(cell) { is_covered_twice(cartons, cell) }
 
   // For each x, the y at which the cartons so far end. A carton starts no earlier than they did, so
   // it overlaps one of them exactly if it starts before that.

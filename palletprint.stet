@@ -13,7 +13,7 @@ import ./codes { Code, Frame }
 import ./fingerprints
 import ./format
 import ./library
-import ./meaning { are_alike, are_versions, footprints, is_legal, none_overlap }
+import ./meaning { are_alike, are_versions, footprints, is_legal, is_true_of, none_overlap }
 import ./overlap
 import ./pattern
 import ./record
@@ -34,6 +34,7 @@ pub type Entry = library.Entry
 // Fails if a carton leaves the pallet, or two cartons overlap.
 pub fn validate(layer: Pattern) fails Illegal {
   claim succeeds == is_legal(layer)
+  claim if fails problem { is_true_of(problem, layer) }
 
   _ = legal_codes(layer)
 }
@@ -42,6 +43,7 @@ pub fn validate(layer: Pattern) fails Illegal {
 // is the longer side, and its placements are in order of y and then x.
 pub fn canonical(layer: Pattern) -> Pattern fails Illegal {
   claim succeeds == is_legal(layer)
+  claim if fails problem { is_true_of(problem, layer) }
   claim if succeeds { are_alike(layer, result) and format.is_canonical(result) }
 
   least = canonical_codes(layer)
@@ -52,6 +54,7 @@ pub fn canonical(layer: Pattern) -> Pattern fails Illegal {
 // Returns the record of a pattern's canonical form.
 pub fn encode(layer: Pattern) -> List<u8> fails Illegal {
   claim succeeds == is_legal(layer)
+  claim if fails problem { is_true_of(problem, layer) }
   claim if succeeds {
     record.spells(result, Frame.of(layer), canonical_codes(layer))
   }
@@ -69,6 +72,10 @@ pub fn decode(bytes: [u8]) -> Pattern fails Damaged {
 // Whether one pattern is the other, flipped or turned half around if need be.
 pub fn is_same(a: Pattern, b: Pattern) -> Bool fails Illegal {
   claim succeeds == (is_legal(a) and is_legal(b))
+  claim if fails problem {
+    is_true_of(problem, if is_legal(a) { b } else { a })
+  }
+
   claim if succeeds { result == are_alike(a, b) } by { same_bytes_exactly_if_alike(a, b) }
 
   encode(a) == encode(b)
@@ -78,6 +85,7 @@ fn canonical_codes(layer: Pattern) -> List<Code> fails Illegal {
   spec frame = Frame.of(layer)
 
   claim succeeds == is_legal(layer)
+  claim if fails problem { is_true_of(problem, layer) }
   claim if succeeds {
     symmetry.is_canonical(frame, result)
       and are_versions(layer.pallet, footprints(layer), frame.footprints(result))
@@ -100,6 +108,7 @@ fn legal_codes(layer: Pattern) -> List<Code> fails Illegal {
   spec frame = Frame.of(layer)
 
   claim succeeds == is_legal(layer)
+  claim if fails problem { is_true_of(problem, layer) }
   claim if succeeds { symmetry.is_tidy(frame, result) }
   claim if succeeds { is_permutation(frame.footprints(result), footprints(layer)) }
 
