@@ -1,5 +1,6 @@
 // A library of patterns, indexed by fingerprint, which holds each pattern once.
 
+import ./damage
 import ./meaning { is_legal, is_true_of }
 import ./palletprint { Damaged, Illegal, Key, Pattern, decode, encode }
 
@@ -59,6 +60,7 @@ pub fn Library.add(edit self, pattern: Pattern) -> Entry fails Illegal {
 // Does the same for a record, such as one from another library, which may have another key.
 pub fn Library.add_record(edit self, record: [u8]) -> Entry fails Damaged {
   claim succeeds == (decode(record) succeeds)
+  claim if fails problem { damage.is_in(problem, record) }
   claim if succeeds { was_entered(old @records, record, result, @records) }
   claim if fails { @records == old @records }
 

@@ -10,6 +10,7 @@ must terminate
 part proofs/form, proofs/laws
 
 import ./codes { Code, Frame }
+import ./damage
 import ./fingerprints
 import ./format
 import ./library
@@ -65,6 +66,8 @@ pub fn encode(layer: Pattern) -> List<u8> fails Illegal {
 // Returns the canonical pattern that a record holds. It accepts only bytes that `encode` could have
 // returned, since a second record of one pattern would get a second fingerprint.
 pub fn decode(bytes: [u8]) -> Pattern fails Damaged {
+  claim if fails problem { damage.is_in(problem, bytes) }
+
   (frame, stored) = read_record(bytes)
   codes.to_pattern(frame, stored)
 }
@@ -128,6 +131,7 @@ spec fn is_record_of(bytes: [u8], frame: Frame, stored: [Code]) -> Bool {
 
 fn read_record(bytes: [u8]) -> (Frame, List<Code>) fails Damaged {
   claim if succeeds { is_record_of(bytes, result.0, result.1) }
+  claim if fails problem { damage.is_in(problem, bytes) }
   claim every sizes: Frame {
     every cartons: List<Code> {
       if is_record_of(bytes, sizes, cartons) { succeeds and result == (sizes, cartons) }
@@ -143,6 +147,8 @@ fn read_record(bytes: [u8]) -> (Frame, List<Code>) fails Damaged {
     record.one_layer_per_record(bytes, frame, stored, sizes, cartons)
   }
 
+  spec layer = codes.to_pattern(frame, stored)
+  proof record.spelling_follows_format(bytes, frame, stored)
   for index, code in stored {
     if not frame.is_on_pallet(code) { fail :illegal(:off_pallet(index)) }
     if frame.is_turned_square(code) { fail :not_canonical }
@@ -150,6 +156,7 @@ fn read_record(bytes: [u8]) -> (Frame, List<Code>) fails Damaged {
 
   if not stored.is_sorted() { fail :not_canonical }
   if overlap.find(frame, stored) is some(cell) { fail :illegal(:overlap(cell)) }
+  proof only_least_codes_are_canonical(frame, stored)
   if not symmetry.is_least(frame, stored) { fail :not_canonical }
   (frame, stored)
 }

@@ -12,6 +12,7 @@ part proofs/record
 
 import cursor/low_bits { bit_at, number_at }
 import ./codes { Code, Frame, to_pattern, y_step }
+import ./damage
 import ./format
 import ./pattern { Illegal, Rectangle, Side }
 
@@ -138,6 +139,7 @@ inline fn put_carton(edit writer: low_bits.Writer, code: Code, low: Width, high:
 // Returns what a record's fields hold. It doesn't look at where the cartons lie.
 pub fn unpack(bytes: [u8]) -> (Frame, List<Code>) fails Damaged {
   claim if succeeds { spells(bytes, result.0, result.1) }
+  claim if fails problem { damage.is_in(problem, bytes) }
   claim every frame: Frame {
     every codes: List<Code> {
       if spells(bytes, frame, codes) { succeeds }
@@ -149,6 +151,7 @@ pub fn unpack(bytes: [u8]) -> (Frame, List<Code>) fails Damaged {
   carton = Rectangle { length: side_at(bytes, 4), width: side_at(bytes, 6) }
   if carton.width > carton.length { fail :bad_sides }
   frame = Frame { pallet, carton }
+  proof widths_follow_format(frame)
 
   // This comes before any allocation, so that a false count can't fill the caller's memory.
   count = bytes.load_le32(8)

@@ -58,3 +58,29 @@ proof fn least_codes_are_canonical(frame: Frame, least: [Code]) {
     no_version_is_earlier(frame, least, other)
   }
 }
+
+proof fn patterns_keep_order(frame: Frame, a: [Code], b: [Code]) {
+  require a < b, a.size == b.size
+
+  claim format.is_listed_before(
+    codes.to_pattern(frame, a).placements,
+    codes.to_pattern(frame, b).placements,
+  )
+}
+
+proof fn only_least_codes_are_canonical(frame: Frame, sorted: [Code]) {
+  require symmetry.is_tidy(frame, sorted)
+
+  claim if format.is_canonical(codes.to_pattern(frame, sorted)) {
+    symmetry.is_canonical(frame, sorted)
+  }
+
+  least = symmetry.least_image(frame, sorted)
+  if least != sorted {
+    meaning.versions_swap(frame.pallet, frame.footprints(sorted), frame.footprints(least))
+    prove least < sorted
+    tidy_codes_are_tidy(frame, least)
+    patterns_keep_order(frame, least, sorted)
+    prove are_alike(codes.to_pattern(frame, sorted), codes.to_pattern(frame, least))
+  }
+}
