@@ -144,10 +144,11 @@ fn read_record(bytes: [u8]) -> (Frame, List<Code>) fails Damaged {
       if record.spells(bytes, sizes, cartons) { sizes == frame and cartons == stored }
     }
   } by {
+    // The bytes can't be read in two ways.
     record.one_layer_per_record(bytes, frame, stored, sizes, cartons)
   }
 
-  spec layer = codes.to_pattern(frame, stored)
+  // The refusals below are about the pattern that the bytes hold.
   proof record.spelling_follows_format(bytes, frame, stored)
   for index, code in stored {
     if not frame.is_on_pallet(code) { fail :illegal(:off_pallet(index)) }

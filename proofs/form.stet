@@ -24,20 +24,17 @@ proof fn tidy_pattern_has_codes(layer: Pattern) {
   claim codes.from_pattern(layer).sorted((a, b) => a < b)
 }
 
+// An earlier version would have had a lesser list of codes.
 proof fn no_version_is_earlier(frame: Frame, least: [Code], other: Pattern) {
   require symmetry.is_canonical(frame, least)
   require format.is_tidy(other), are_alike(codes.to_pattern(frame, least), other)
 
   claim not format.is_listed_before(other.placements, codes.to_pattern(frame, least).placements)
 
-  prove meaning.all_on_pallet(other)
-  prove Frame.of(other) == frame
-
   tidy_pattern_has_codes(other)
   others = codes.from_pattern(other)
   prove symmetry.is_tidy(frame, others)
   prove symmetry.is_version(frame, least, others)
-  prove not (others < least)
   if format.is_listed_before(other.placements, codes.to_pattern(frame, least).placements) {
     codes_keep_order(frame, others, least)
   }
@@ -49,7 +46,6 @@ proof fn least_codes_are_canonical(frame: Frame, least: [Code]) {
   claim format.is_canonical(codes.to_pattern(frame, least))
 
   layer = codes.to_pattern(frame, least)
-  tidy_codes_are_tidy(frame, least)
   prove every other: Pattern {
     if format.is_tidy(other) and are_alike(layer, other) {
       not format.is_listed_before(other.placements, layer.placements)
@@ -68,6 +64,7 @@ proof fn patterns_keep_order(frame: Frame, a: [Code], b: [Code]) {
   )
 }
 
+// If the codes aren't the least, the least ones give a version that's listed earlier.
 proof fn only_least_codes_are_canonical(frame: Frame, sorted: [Code]) {
   require symmetry.is_tidy(frame, sorted)
 
@@ -78,9 +75,7 @@ proof fn only_least_codes_are_canonical(frame: Frame, sorted: [Code]) {
   least = symmetry.least_image(frame, sorted)
   if least != sorted {
     meaning.versions_swap(frame.pallet, frame.footprints(sorted), frame.footprints(least))
-    prove least < sorted
     tidy_codes_are_tidy(frame, least)
     patterns_keep_order(frame, least, sorted)
-    prove are_alike(codes.to_pattern(frame, sorted), codes.to_pattern(frame, least))
   }
 }

@@ -139,29 +139,9 @@ proof fn same_codes_have_same_bits(a: [u8], b: [u8], frame: Frame, count: Int) {
   }
 }
 
-proof fn bit_width_is_just_enough(n: Int) {
-  require 0 <= n < 1 << 16
-
-  claim n.bit_width() == format.bits_for(n)
-
-  if n > 0 { bit_width_is_just_enough(n / 2) }
-}
-
 proof fn widths_follow_format(frame: Frame) {
   claim low_width(frame) == 1 + format.bits_for(frame.pallet.length - frame.carton.width)
   claim y_width(frame) == format.bits_for(frame.pallet.width - frame.carton.width)
-
-  bit_width_is_just_enough(max(frame.pallet.length - frame.carton.width, 0))
-  bit_width_is_just_enough(max(frame.pallet.width - frame.carton.width, 0))
-}
-
-proof fn carton_follows_format(bytes: [u8], frame: Frame, codes: [Code], index: Int) {
-  require 0 <= index < codes.size, code_at(bytes, frame, index) == codes[index]
-
-  claim format.has_carton(bytes, to_pattern(frame, codes), index)
-
-  widths_follow_format(frame)
-  pow2_grows(low_width(frame), 17)
 }
 
 // `spells` takes its widths from the code, so this ties it to the format, which doesn't.
@@ -171,9 +151,4 @@ pub proof fn spelling_follows_format(bytes: [u8], frame: Frame, codes: [Code]) {
   claim format.holds(bytes, to_pattern(frame, codes))
 
   widths_follow_format(frame)
-  prove every index in 0..codes.size {
-    format.has_carton(bytes, to_pattern(frame, codes), index)
-  } by {
-    carton_follows_format(bytes, frame, codes, index)
-  }
 }
