@@ -12,7 +12,10 @@
 4. Encoding a decoded record gives the same bytes. So a record with unused bits set, with a field out of range, or in any form but the canonical one is refused.
 5. A pattern is refused exactly when two of its cartons overlap or one leaves the pallet.
 6. No pattern or record, however hostile, crashes the program that passes it in.
-7. A fingerprint depends on the library's secret key, so an outsider can't build patterns that collide.
+7. A fingerprint depends on the library's secret key, so an outsider can't build patterns that collide. The package never gives the key away.
+8. A pattern's record never changes, and nor does its fingerprint under a given key, since planners save both.
+9. A fingerprint finds every pattern in the library that has it, and no other.
+10. A refusal is true, both in the reason that it gives and in its words.
 
 ## Other rules
 - Cartons may touch each other and the pallet's edges.

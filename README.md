@@ -69,23 +69,35 @@ Numbers are little-endian, and bits are packed lowest first. x has just enough b
 In the canonical form, the carton's longer side is its length, and a square carton is lengthwise. Cartons are sorted by y, then x, then lengthwise first. Of the four versions' lists, the canonical one is the one that would come first in a dictionary.
 
 ## What's proved
-- A pattern is refused exactly when a carton leaves the pallet or two cartons overlap.
+- A pattern is refused exactly when a carton leaves the pallet or two cartons overlap. The refusal names the first carton that leaves it, or if none does, a cell that two cartons cover.
 - Two patterns give the same bytes exactly when they have the same pallet and carton sizes, and one of the four symmetries turns one's cartons into the other's, in any order. `is_same` gives that answer too.
+- A record holds the canonical form that's described above, in exactly those fields and widths, and its unused bits are zero. So a change to the code can't give a pattern other bytes.
 - Decoding a pattern's record gives its canonical form, which is that pattern up to symmetry.
 - Encoding a decoded record gives the same bytes. So `decode` refuses everything that `encode` can't write, including any record with unused bits set or a field out of range.
-- Packing loses no bit of any field, and leaves the unused bits zero.
-- A fingerprint is SipHash-2-4 of the record under the key, so equal records have equal fingerprints.
-- A library holds no record twice. Adding one keeps the others and their ids, and it's called a duplicate only if the very same bytes are there. `find` finds every pattern that's there and no other, and `with_fingerprint` misses none.
+- The reason for refusing a record is true of its bytes.
+- A fingerprint is SipHash-2-4 of the record under the key, so equal records have equal fingerprints. A library starts with the key that it was given, and none of its methods changes that.
+- A library holds only records that decode, and none twice. Adding one keeps the others and their ids, and it's called a duplicate only if the very same bytes are there. `find` finds every pattern that's there and no other.
+- `with_fingerprint` lists exactly the ids whose records have that fingerprint, once each and lowest first.
 - No input makes a call panic or run forever, short of running out of memory.
 
-The first four are stated in palletprint.stet and proofs/laws.stet, in the words of meaning.stet.
+The claims are in palletprint.stet, proofs/laws.stet, library.stet and fingerprints.stet. Their words are defined in meaning.stet, format.stet and damage.stet, which call none of the code that they judge.
+
+### Where the proofs stop
+- They take those three files as the truth, so they'd still pass if format.stet were changed along with the code. The saved records in tests/format.tests are there for that.
+- They assume the claims of Stet's own libraries, including what SipHash-2-4 is.
+- They don't say which cell is named if several are covered twice, or which reason a record gets if it's both illegal and not canonical.
+- They set no limit on time or memory.
+- That an outsider can't build collisions isn't proved. It rests on SipHash, and on your keeping the key secret. Someone who has the key can find a collision in about a minute.
 
 ## What's only tested
-- That the fields have exactly the widths above, and that cartons are ordered as above. These are checked by hand, and against a slow model that writes one bit at a time.
-- Which reason a refusal gives, and the index or cell that it names.
-- That `with_fingerprint` lists no other patterns.
+- The words of each refusal.
+- That a program which has a `Key` or a `Library` can't read, print, compare or serialize the key. test/key_stays_secret.sh expects the compiler to refuse each of those, and fails if the key's module offers a new call.
+- That a record with a false count is refused before any memory is set aside for its cartons.
 
-That an outsider can't build collisions rests on SipHash, and on your keeping the key secret.
+As a check on the claims themselves, the tests also compare the package with a slow model, with records and fingerprints that were worked out separately, and with the example in SipHash's paper.
+
+## What's checked at run time
+That a side is 1 to 65,535 is checked in your code, where it builds a `Rectangle`, and it panics there if not. So pass a size that came from outside through `Side.of(n)`, which returns none instead.
 
 ## Speed
 These times are from bench/main.stet, on one core, and vary by about a third from run to run.
