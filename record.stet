@@ -146,6 +146,9 @@ pub fn unpack(bytes: [u8]) -> (Frame, List<Code>) fails Damaged {
     }
   }
 
+  // Each code takes memory, so a record has to pay a byte for each but the first few.
+  claim if succeeds { result.1.size <= max(bytes.size, 64) }
+
   if bytes.size < header_size { fail :truncated }
   pallet = Rectangle { length: side_at(bytes, 0), width: side_at(bytes, 2) }
   carton = Rectangle { length: side_at(bytes, 4), width: side_at(bytes, 6) }
