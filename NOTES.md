@@ -11,7 +11,7 @@
 3. Decoding a record gives back the canonical pattern exactly: no carton is lost, added or moved.
 4. Encoding a decoded record gives the same bytes. So a record with unused bits set, with a field out of range, or in any form but the canonical one is refused.
 5. A pattern is refused exactly when two of its cartons overlap or one leaves the pallet.
-6. No pattern or record, however hostile, crashes the program that passes it in.
+6. No pattern or record, however hostile, crashes the program that passes it in. So a false count can't make a record take more memory than a real one of its size could.
 7. A fingerprint depends on the library's secret key, so an outsider can't build patterns that collide. The package never gives the key away.
 8. A pattern's record never changes, and nor does its fingerprint under a given key, since planners save both.
 9. A fingerprint finds every pattern in the library that has it, and no other.
@@ -20,3 +20,4 @@
 ## Other rules
 - Cartons may touch each other and the pallet's edges.
 - A layer with no cartons is a pattern, whatever its carton's size.
+- A record is refused as `:too_many_cartons` if it has more cartons than there are cells at which one could start. With fewer, it's refused for what's wrong with the cartons themselves, even if they couldn't all fit.

@@ -46,7 +46,7 @@ Sizes and positions are in cells, whose size you choose. A side is 1 to 65,535 c
 | Call | What it does |
 |-|-|
 | `encode(pattern)` | Returns the record. It fails with `:off_pallet(index)` or `:overlap(cell)`, as does every call that takes a pattern. |
-| `decode(bytes)` | Returns the canonical pattern. It fails with `:truncated`, `:trailing_bytes`, `:bad_sides`, `:unused_bits_set`, `:illegal(why)` or `:not_canonical`. |
+| `decode(bytes)` | Returns the canonical pattern. It fails with `:truncated`, `:trailing_bytes`, `:bad_sides`, `:too_many_cartons`, `:unused_bits_set`, `:illegal(why)` or `:not_canonical`. |
 | `is_same(a, b)` | Says whether two patterns are the same up to symmetry. |
 | `canonical(pattern)`, `validate(pattern)` | Return the canonical pattern, or just check it, without making a record. |
 | `Key.of(bytes)`, `key.fingerprint(record)` | Make a key from 16 secret bytes, and return a record's 64-bit SipHash-2-4. |
@@ -85,14 +85,14 @@ The claims are in palletprint.stet, proofs/laws.stet, library.stet and fingerpri
 ### Where the proofs stop
 - They take those three files as the truth, so they'd still pass if format.stet were changed along with the code. The saved records in tests/format.tests are there for that.
 - They assume the claims of Stet's own libraries, including what SipHash-2-4 is.
-- They don't say which cell is named if several are covered twice, or which reason a record gets if it's both illegal and not canonical.
+- They don't say which cell is named if several are covered twice, or which reason a record gets if several are true.
 - They set no limit on time or memory.
 - That an outsider can't build collisions isn't proved. It rests on SipHash, and on your keeping the key secret. Someone who has the key can find a collision in about a minute.
 
 ## What's only tested
 - The words of each refusal.
 - That a program which has a `Key` or a `Library` can't read, print, compare or serialize the key. test/key_stays_secret.sh expects the compiler to refuse each of those, and fails if the key's module offers a new call.
-- That a record with a false count is refused before any memory is set aside for its cartons.
+- That no memory is set aside for a record's cartons if it's too short for its count, or is refused as `:too_many_cartons`.
 
 As a check on the claims themselves, the tests also compare the package with a slow model, with records and fingerprints that were worked out separately, and with the example in SipHash's paper.
 
@@ -109,4 +109,4 @@ These times are from bench/main.stet, on one core, and vary by about a third fro
 | 4.2 million cartons on the largest pallet | 17 MB | 0.18 s | 0.12 s | 7 ms |
 | 65,534 cartons of 65,535 × 1, the slowest shape to check for overlaps | 270 KB | 0.29 s | 0.29 s | 0.1 ms |
 
-A call needs about 50 bytes of working memory for each carton, so limit the size of the records that you take from outsiders.
+A call needs about 50 bytes of working memory for each carton. For `decode` that's up to about 25 times the record's size, plus 130 KB, so limit the size of the records that you take from outsiders.

@@ -26,6 +26,12 @@ pub fn Frame.of(pattern: Pattern) -> Frame {
   Frame { pallet: pattern.pallet, carton }
 }
 
+// The greatest x at which a carton can start, or 0 if none fits.
+pub fn Frame.last_x(self) -> Size { max(@pallet.length - @carton.width, 0) }
+
+// The same for y.
+pub fn Frame.last_y(self) -> Size { max(@pallet.width - @carton.width, 0) }
+
 // How many cells the carton covers along the pallet's length.
 pub fn Frame.x_span(self, code: Code) -> Side {
   if is_crosswise(code) { @carton.width } else { @carton.length }
@@ -43,6 +49,13 @@ pub fn Frame.is_on_pallet(self, code: Code) -> Bool {
 // Whether the code says crosswise of a square carton, which `from_pattern` never does.
 pub fn Frame.is_turned_square(self, code: Code) -> Bool {
   is_crosswise(code) and @carton.length == @carton.width
+}
+
+// One for each cell at which a carton can start. A record's count has room for that many.
+pub fn Frame.max_cartons(self) -> Int {
+  claim result < 1 << 32
+
+  (@last_x() + 1) * (@last_y() + 1)
 }
 
 // The cells that a code stands for.
@@ -119,11 +132,12 @@ fn to_placement(code: Code) -> Placement {
   }
 }
 
-// No two cartons start at one cell, so a record's count has room for any legal layer.
+// No two cartons start at one cell, so no legal layer has too many for a record.
 pub proof fn count_is_limited(frame: Frame, codes: [Code]) {
   require frame.holds(codes), none_overlap(frame.footprints(codes))
 
-  claim codes.size < 1 << 32
+  claim codes.size <= frame.max_cartons()
 
-  pigeonhole_in_range(codes, code => code / x_step, 0, (1 << 32) - 1)
+  row = frame.last_x() + 1
+  pigeonhole_in_range(codes, code => y_of(code) * row + x_of(code), 0, frame.max_cartons())
 }

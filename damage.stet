@@ -30,6 +30,10 @@ spec fn Header.has_good_sides(self) -> Bool {
   0 < @pallet_length and 0 < @pallet_width and 0 < @carton_width <= @carton_length
 }
 
+spec fn Header.pallet_area(self) -> Int { @pallet_length * @pallet_width }
+
+spec fn Header.carton_area(self) -> Int { @carton_length * @carton_width }
+
 // The bit at which the header says that the last carton ends.
 spec fn Header.end(self) -> Int {
   x_bits = bits_for(@pallet_length - @carton_width)
@@ -46,6 +50,7 @@ pub spec fn is_in(problem: Damaged, bytes: [u8]) -> Bool {
     :bad_sides => false
     :truncated => spare_bits < 0
     :trailing_bytes => spare_bits >= 8
+    :too_many_cartons => header.count * header.carton_area() > header.pallet_area()
     :unused_bits_set => 0 < spare_bits < 8 and number_at(bytes, header.end(), spare_bits) != 0
     :illegal(why) => any layer: Pattern { format.holds(bytes, layer) and is_true_of(why, layer) }
     :not_canonical => any layer: Pattern {

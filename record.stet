@@ -25,6 +25,7 @@ pub type Damaged =
   | truncated
   | trailing_bytes
   | bad_sides
+  | too_many_cartons
   | unused_bits_set
   | illegal(Illegal)
   | not_canonical
@@ -35,6 +36,7 @@ Damaged is Shown {
       :truncated => "the record is cut short"
       :trailing_bytes => "there's more data after the record"
       :bad_sides => "a side is 0, or the carton's width is more than its length"
+      :too_many_cartons => "the record has more cartons than its pallet can hold"
       :unused_bits_set => "the record's last byte has unused bits set"
       :illegal(problem) => "{problem}"
       :not_canonical => "the record isn't its pattern's canonical form"
@@ -43,11 +45,9 @@ Damaged is Shown {
 }
 
 // The bits for a carton's orientation and x. Together they're the part of its code below y.
-fn low_width(frame: Frame) -> Width {
-  1 + max(frame.pallet.length - frame.carton.width, 0).bit_width()
-}
+fn low_width(frame: Frame) -> Width { 1 + frame.last_x().bit_width() }
 
-fn y_width(frame: Frame) -> Width { max(frame.pallet.width - frame.carton.width, 0).bit_width() }
+fn y_width(frame: Frame) -> Width { frame.last_y().bit_width() }
 
 fn record_size(frame: Frame, count: u32) -> Size {
   header_size + (Int(count) * (low_width(frame) + y_width(frame)) + 7) / 8
@@ -138,11 +138,14 @@ inline fn put_carton(edit writer: low_bits.Writer, code: Code, low: Width, high:
 
 // Returns what a record's fields hold. It doesn't look at where the cartons lie.
 pub fn unpack(bytes: [u8]) -> (Frame, List<Code>) fails Damaged {
-  claim if succeeds { spells(bytes, result.0, result.1) }
+  claim if succeeds {
+    spells(bytes, result.0, result.1) and result.1.size <= result.0.max_cartons()
+  }
+
   claim if fails problem { damage.is_in(problem, bytes) }
   claim every frame: Frame {
     every codes: List<Code> {
-      if spells(bytes, frame, codes) { succeeds }
+      if spells(bytes, frame, codes) and codes.size <= frame.max_cartons() { succeeds }
     }
   }
 
@@ -156,10 +159,13 @@ pub fn unpack(bytes: [u8]) -> (Frame, List<Code>) fails Damaged {
   frame = Frame { pallet, carton }
   proof widths_follow_format(frame)
 
-  // This comes before any allocation, so that a false count can't fill the caller's memory.
+  // These come before any allocation, so that a false count can't fill the caller's memory. The
+  // record's size isn't enough to go by, since a carton may take just one bit of it.
   count = bytes.load_le32(8)
   if bytes.size < record_size(frame, count) { fail :truncated }
   if bytes.size > record_size(frame, count) { fail :trailing_bytes }
+  proof surplus_has_no_room(frame, count)
+  if count > frame.max_cartons() { fail :too_many_cartons }
 
   low = low_width(frame)
   high = y_width(frame)

@@ -9,7 +9,7 @@ import ./pattern { Symmetry }
 
 // Whether the codes are those of cartons on the pallet, in order, and few enough for a record.
 pub spec fn is_tidy(frame: Frame, codes: [Code]) -> Bool {
-  frame.holds(codes) and codes.sorted((a, b) => a < b) and codes.size < 1 << 32
+  frame.holds(codes) and codes.sorted((a, b) => a < b) and codes.size <= frame.max_cartons()
 }
 
 pub spec fn is_version(frame: Frame, a: [Code], b: [Code]) -> Bool {

@@ -139,6 +139,20 @@ proof fn same_codes_have_same_bits(a: [u8], b: [u8], frame: Frame, count: Int) {
   }
 }
 
+// More cartons than `max_cartons` would cover more cells than the pallet has.
+proof fn surplus_has_no_room(frame: Frame, count: Int) {
+  claim if count > frame.max_cartons() {
+    count * (frame.carton.length * frame.carton.width) > frame.pallet.length * frame.pallet.width
+  }
+
+  side = frame.carton.width
+  along = (frame.last_x() + 1) * side
+  across = (frame.last_y() + 1) * side
+  prove along >= frame.pallet.length and across >= frame.pallet.width
+  prove along * across >= frame.pallet.length * frame.pallet.width
+  prove frame.max_cartons() * (side * side) == along * across
+}
+
 proof fn widths_follow_format(frame: Frame) {
   claim low_width(frame) == 1 + format.bits_for(frame.pallet.length - frame.carton.width)
   claim y_width(frame) == format.bits_for(frame.pallet.width - frame.carton.width)

@@ -38,6 +38,17 @@ test "a record of the wrong size is refused" {
   expect decode([8, 0, 5, 0, 3, 0, 2, 0, 0xff, 0xff, 0xff, 0xff]) fails :truncated
 }
 
+test "a full pallet reads back, and one more carton is too many" {
+  length = each(1..=5)
+  width = each(1..=5)
+  placements = List.filled_by(length * width, i => along(i % length, i / length))
+  full = Pattern { pallet: size(length, width), carton: size(1, 1), placements }
+  expect decode(encode(full)) == full
+
+  crowded = Pattern { ..full, placements: [along(0, 0)] + placements }
+  expect decode(model.packed(crowded)) fails :too_many_cartons
+}
+
 test "each unused bit is refused" {
   expect decode(with_byte(two_cartons(), 13, 0b0110 | (u8(1) << each(4..8)))) fails :unused_bits_set
 }

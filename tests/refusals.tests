@@ -34,6 +34,8 @@ test "each kind of damage has its own words" {
   expect record_refusal(record + [0]) == "there's more data after the record"
   expect record_refusal([0, 0] + record[2..])
     == "a side is 0, or the carton's width is more than its length"
+  expect record_refusal(model.packed(small(List.filled(29, along(0, 0)))))
+    == "the record has more cartons than its pallet can hold"
   expect record_refusal(record[..12] + [0x80]) == "the record's last byte has unused bits set"
   expect record_refusal(model.packed(small([along(5, 0)])))
     == "the record isn't its pattern's canonical form"
