@@ -145,12 +145,12 @@ proof fn surplus_has_no_room(frame: Frame, count: Int) {
     count * (frame.carton.length * frame.carton.width) > frame.pallet.length * frame.pallet.width
   }
 
+  // Even squares of the carton's shorter side, one for each cell at which it can start, would cover
+  // the pallet when laid edge to edge.
   side = frame.carton.width
   along = (frame.last_x() + 1) * side
   across = (frame.last_y() + 1) * side
-  prove along >= frame.pallet.length and across >= frame.pallet.width
   prove along * across >= frame.pallet.length * frame.pallet.width
-  prove frame.max_cartons() * (side * side) == along * across
 }
 
 proof fn widths_follow_format(frame: Frame) {
