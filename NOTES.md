@@ -4,6 +4,8 @@
 - **Is a quarter turn the same pattern?** SPEC.md names four symmetries, so no. A pattern on a square pallet and its quarter turn get different records, and so do a 1200 × 800 pallet and an 800 × 1200 one. Sites have to agree on which side of the pallet is its length.
 - **Does it matter which way a carton faces, beyond the space that it covers?** We assume not. A 300 × 400 carton laid crosswise is the same as a 400 × 300 one laid lengthwise, and a square carton is the same either way. If labels or flaps matter, the record needs another bit.
 - **How large is a cell?** SPEC.md doesn't say, and the record holds no unit. Sites have to agree on one, such as a millimeter.
+- **Should a record have a checksum?** SPEC.md lists its fields without one, so no. But damage can then pass for another pattern: of the 288 one-bit flips of a loosely packed nine-carton record, 87 decode. A site can check a saved fingerprint. A checksum would change every record, against rule 8.
+- **Should a size outside 1 to 65,535 be a refusal?** Today a `Rectangle` can't hold one, so an importer that builds one without `Side.of` panics in its own code, despite rule 6. The alternative is to take any Int, and refuse the pattern with a new reason.
 
 ## Rules that must always hold
 1. A pattern gives the same bytes, and so the same fingerprint, however it's flipped or turned half around, and in whatever order its cartons are listed.
