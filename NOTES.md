@@ -1,11 +1,7 @@
 # Notes
 
 ## Open questions
-- **Is a quarter turn the same pattern?** SPEC.md names four symmetries, so no. A pattern on a square pallet and its quarter turn get different records, and so do a 1200 × 800 pallet and an 800 × 1200 one. Sites have to agree on which side of the pallet is its length.
-- **Does it matter which way a carton faces, beyond the space that it covers?** We assume not. A 300 × 400 carton laid crosswise is the same as a 400 × 300 one laid lengthwise, and a square carton is the same either way. If labels or flaps matter, the record needs another bit.
-- **How large is a cell?** SPEC.md doesn't say, and the record holds no unit. Sites have to agree on one, such as a millimeter.
-- **Should a record have a checksum?** SPEC.md lists its fields without one, so no. But damage can then pass for another pattern: of the 288 one-bit flips of a loosely packed nine-carton record, 87 decode. A site can check a saved fingerprint. A checksum would change every record, against rule 8.
-- **Should a size outside 1 to 65,535 be a refusal?** Today a `Rectangle` can't hold one, so an importer that builds one without `Side.of` panics in its own code, despite rule 6. The alternative is to take any Int, and refuse the pattern with a new reason.
+None.
 
 ## Rules that must always hold
 1. A pattern gives the same bytes, and so the same fingerprint, however it's flipped or turned half around, and in whatever order its cartons are listed.
@@ -18,8 +14,22 @@
 8. A pattern's record never changes, and nor does its fingerprint under a given key, since planners save both.
 9. A fingerprint finds every pattern in the library that has it, and no other.
 10. A refusal is true, both in the reason that it gives and in its words.
+11. Every match is true, and none is missed: its symmetry and slide bring each carton within the distance of its own partner, and nothing does better.
+12. Whether two patterns are near, and their distance, don't depend on which comes first, or on how either is flipped, turned half around or listed. The distance is 0 with no slide exactly when they're the same pattern.
+13. Nearness is only reported. It never merges patterns, or changes a record, fingerprint or id.
 
 ## Other rules
+- A quarter turn is another pattern, and isn't tried for nearness either. A 1200 × 800 pallet isn't an 800 × 1200 one, so sites have to agree on which side is its length.
+- A carton is only the space that it covers. A 300 × 400 carton laid crosswise is a 400 × 300 one laid lengthwise, and a square carton is the same either way.
+- A record has no unit, so sites have to agree on the size of a cell.
+- A record has no checksum, so a damaged one may decode as another pattern.
+- A size outside 1 to 65,535 makes no pattern at all. It's the importer's to check, with `Side.of`.
 - Cartons may touch each other and the pallet's edges.
 - A layer with no cartons is a pattern, whatever its carton's size.
 - A record is refused as `:too_many_cartons` if it has more cartons than there are cells at which one could start. With fewer, it's refused for what's wrong with the cartons themselves, even if they couldn't all fit.
+- Two patterns are near if they have the same pallet, carton and number of cartons, and four times their distance is less than the carton's shorter side. The distance is the least error that any symmetry, slide and pairing of cartons give.
+- Of the ways to reach the distance, a comparison gives the one with the shortest slide, and then the first of unchanged, end for end, side to side and half turn.
+- A search lists the near patterns within its tolerance by distance, then length of slide, then id. Each symmetry and slide leads to the decoded record, which may be a flip of what was added.
+- In grouping, each pattern in turn joins the nearest leader so far that's near it and within the tolerance, or the lowest if they tie, and otherwise becomes a leader. Only groups of two or more are listed.
+- A tolerance may be any Int. A negative one finds nothing, and none finds a pattern that isn't near.
+- If both patterns of a comparison are illegal, the refusal is about the first.
