@@ -13,8 +13,10 @@ import ./codes { Code, Frame }
 import ./damage
 import ./fingerprints
 import ./format
+import ./layout { Layout }
 import ./library
 import ./meaning { are_alike, are_versions, footprints, is_legal, is_true_of, none_overlap }
+import ./nearness { Versions }
 import ./overlap
 import ./pattern
 import ./record
@@ -27,6 +29,9 @@ pub type Placement = pattern.Placement
 pub type Pattern = pattern.Pattern
 pub type Cell = pattern.Cell
 pub type Illegal = pattern.Illegal
+pub type Symmetry = pattern.Symmetry
+pub type Slide = pattern.Slide
+pub type Nearness = pattern.Nearness
 pub type Damaged = record.Damaged
 pub type Key = fingerprints.Key
 pub type Library = library.Library
@@ -82,6 +87,15 @@ pub fn is_same(a: Pattern, b: Pattern) -> Bool fails Illegal {
   claim if succeeds { result == are_alike(a, b) } by { same_bytes_exactly_if_alike(a, b) }
 
   encode(a) == encode(b)
+}
+
+// Returns the distance between two patterns, with the symmetry and then the slide that bring `a`
+// that near to `b`, or none if they aren't near. Of several ways, it gives the one with the
+// shortest slide, and then the earliest symmetry.
+pub fn compare(a: Pattern, b: Pattern) -> Nearness? fails Illegal {
+  versions = Versions.new(Frame.of(a), legal_codes(a))
+  target = Layout.new(Frame.of(b), legal_codes(b), :unchanged)
+  versions.nearness_to(target, Int.max_value())
 }
 
 fn canonical_codes(layer: Pattern) -> List<Code> fails Illegal {

@@ -24,6 +24,13 @@ pub table Symmetry | reverses_x: Bool | reverses_y: Bool {
   half_turn        | true             | true
 }
 
+// A move of a whole layer, in cells.
+pub data Slide { x: Int, y: Int }
+
+// How near one pattern is to another. After the symmetry and then the slide, each of its cartons is
+// within `distance` cells of its partner, in x and in y.
+pub data Nearness { distance: Int, symmetry: Symmetry, slide: Slide }
+
 // One cell of a pallet.
 pub data Cell { x: Int, y: Int }
 

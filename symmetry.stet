@@ -75,7 +75,7 @@ fn image(frame: Frame, codes: [Code], symmetry: Symmetry) -> List<Code> {
 }
 
 // Returns the code of the carton that a symmetry turns this one into.
-fn mirror(frame: Frame, code: Code, symmetry: Symmetry) -> Code {
+pub fn mirror(frame: Frame, code: Code, symmetry: Symmetry) -> Code {
   proved require frame.is_on_pallet(code)
 
   claim frame.is_on_pallet(result) and is_crosswise(result) == is_crosswise(code)

@@ -1,6 +1,7 @@
-// A slow, plain version of the package, written from SPEC.md. It calls none of the package's code.
+// A slow, plain version of the package, written from SPEC.md and NOTES.md. It calls none of the
+// package's code.
 
-import palletprint { Cell, Pattern, Placement, Rectangle }
+import palletprint { Cell, Nearness, Pattern, Placement, Rectangle, Slide, Symmetry }
 
 // Returns the cells that a carton covers along the pallet, and across it.
 fn spans(pattern: Pattern, placement: Placement) -> (Int, Int) {
@@ -125,4 +126,56 @@ pub fn packed(pattern: Pattern) -> List<u8> {
   var bytes = List.filled((bits.size + 7) / 8, u8(0))
   for at, bit in bits { bytes[at / 8] += u8(bit << (at % 8)) }
   bytes
+}
+
+// Returns, for each way to pair the cartons with partners of their shape, the offsets between them.
+fn pairings(a: Pattern, b: Pattern) -> List<List<Slide>> {
+  var partial: List<List<Size>> = [[]]
+  for carton in a.placements {
+    var longer = List<List<Size>>()
+    for taken in partial {
+      for index, partner in b.placements {
+        if spans(a, carton) == spans(b, partner) and not taken.has(index) {
+          longer.push(taken + [index])
+        }
+      }
+    }
+
+    partial = longer
+  }
+
+  partial.map(partners => List.filled_by(partners.size, i => {
+    partner = b.placements[partners[i]]
+    Slide { x: partner.x - a.placements[i].x, y: partner.y - a.placements[i].y }
+  }))
+}
+
+pub fn slide_length(slide: Slide) -> Int { slide.x.abs() + slide.y.abs() }
+
+// Tries every symmetry and pairing, with every slide that leaves the first carton near its partner.
+pub fn compare(a: Pattern, b: Pattern) -> Nearness? {
+  if a.pallet != b.pallet or tidied(a).carton != tidied(b).carton { return none }
+  if a.placements.size != b.placements.size { return none }
+  shorter = min(a.carton.length, a.carton.width)
+  symmetries: List<Symmetry> = [:unchanged, :end_for_end, :side_to_side, :half_turn]
+  var ways = List<Nearness>()
+  for index, version in four_versions(a) {
+    for offsets in pairings(version, b) {
+      first = offsets.first() else Slide { x: 0, y: 0 }
+      for x in first.x - shorter / 4..=first.x + shorter / 4 {
+        for y in first.y - shorter / 4..=first.y + shorter / 4 {
+          var distance = 0
+          for each in offsets {
+            distance = max(distance, max((each.x - x).abs(), (each.y - y).abs()))
+          }
+
+          if 4 * distance < shorter {
+            ways.push(Nearness { distance, symmetry: symmetries[index], slide: Slide { x, y } })
+          }
+        }
+      }
+    }
+  }
+
+  ways.min_by(way => (way.distance, slide_length(way.slide)))
 }

@@ -1,6 +1,9 @@
 // Patterns for the other tests.
 
-import palletprint { Key, Orientation, Pattern, Placement, Rectangle, Side }
+import palletprint {
+  Key, Nearness, Orientation, Pattern, Placement, Rectangle, Side, Slide, Symmetry,
+}
+import random
 import ./model
 
 pub fn size(length: Side, width: Side) -> Rectangle { Rectangle { length, width } }
@@ -60,6 +63,71 @@ pub fn Sprawl.legal(self) -> Pattern {
   })
 
   without_misfits(Pattern { pallet: @pallet, carton, placements })
+}
+
+// A layer of 380 × 280 cartons on a 1200 × 800 pallet.
+pub fn everyday(take placements: List<Placement>) -> Pattern {
+  Pattern { pallet: size(1200, 800), carton: size(380, 280), placements }
+}
+
+fn crosswise_grid(xs: [Int], ys: [Int]) -> Pattern {
+  everyday(xs.flat_map(x => ys.map(y => across(x, y))))
+}
+
+pub const corner = crosswise_grid([0, 280, 560, 840], [0, 380])
+pub const centered = crosswise_grid([40, 320, 600, 880], [20, 400])
+pub const far = crosswise_grid([80, 360, 640, 920], [40, 420])
+pub const gapped = crosswise_grid([0, 282, 564, 846], [0, 382])
+
+pub fn pair(x: Int) -> Pattern { everyday([along(0, 0), along(x, 0)]) }
+
+pub fn near(distance: Int, symmetry: Symmetry, x: Int, y: Int) -> Nearness {
+  Nearness { distance, symmetry, slide: Slide { x, y } }
+}
+
+// Returns one layer as several sites might write it. It has few enough cartons for the model to try
+// every pairing. It's drawn from a seed, since generated sizes are mostly too small to be near.
+pub fn family(seed: u64, count: Int) -> List<Pattern> {
+  var rng = random.new(seed)
+  carton = size(1 + rng.below(24), 1 + rng.below(24))
+  longer = max(carton.length, carton.width)
+  pallet = size(2 * longer + rng.below(60), longer + rng.below(60))
+
+  // On a coarse grid, cartons often touch and mirror each other.
+  step = if rng.below(2) == 0 { 1 } else { min(carton.length, carton.width) }
+  placements = List.filled_by(20, _ => Placement {
+    x: rng.below(pallet.length) / step * step,
+    y: rng.below(pallet.width) / step * step,
+    orientation: Orientation.all[rng.below(2)],
+  })
+
+  var original = without_misfits(Pattern { pallet, carton, placements })
+  original.placements.truncate(rng.below(6))
+  List.filled_by(count, _ => variation(original, edit rng))
+}
+
+// Slides the layer and nudges its cartons, wherever that's legal, and then describes it another
+// way.
+fn variation(take pattern: Pattern, edit rng: random.Rng) -> Pattern {
+  (x, y) = (rng.below(9) - 4, rng.below(9) - 4)
+  slid = Pattern { ..pattern, placements: pattern.placements.map(each => shifted(each, x, y)) }
+  if model.is_legal(slid) { pattern = slid }
+
+  reach = rng.below(6)
+  for index in 0..pattern.placements.size {
+    (along_by, across_by) = (rng.below(2 * reach + 1) - reach, rng.below(2 * reach + 1) - reach)
+    var nudged = copy pattern
+    nudged.placements[index] = shifted(pattern.placements[index], along_by, across_by)
+    if model.is_legal(nudged) { pattern = nudged }
+  }
+
+  if rng.below(2) == 0 { pattern = model.renamed(pattern) }
+  rng.shuffle(edit pattern.placements)
+  model.four_versions(pattern)[rng.below(4)]
+}
+
+fn shifted(placement: Placement, x: Int, y: Int) -> Placement {
+  Placement { ..placement, x: placement.x + x, y: placement.y + y }
 }
 
 // The key whose bytes count up from `first`.
