@@ -1,8 +1,14 @@
 // A library of patterns, indexed by fingerprint, which holds each pattern once.
 
+import ./codes { Frame }
 import ./damage
+import ./layout { Layout }
 import ./meaning { is_legal, is_true_of }
-import ./palletprint { Damaged, Illegal, Key, Pattern, decode, encode }
+import ./nearness { Versions, rank }
+import ./palletprint {
+  Damaged, Illegal, Key, Match, Pattern, decode, encode, legal_codes, read_record,
+}
+import ./record { has_sizes }
 
 // A pattern's id is its position in `records`, and never changes.
 pub type Library { key: Key, pub readonly records: List<List<u8>>, index: Map<u64, List<Size>> }
@@ -100,6 +106,25 @@ pub fn Library.with_fingerprint(self, fingerprint: u64) -> List<Size> {
   }
 
   @index.get(fingerprint) else []
+}
+
+// Returns every pattern that's near this one at a distance of at most `tolerance`, with what
+// `compare` gives for this one and its decoded record. They're in order of distance, then length of
+// slide, then id.
+pub fn Library.search(self, pattern: Pattern, tolerance: Int) -> List<Match> fails Illegal {
+  frame = Frame.of(pattern)
+  versions = Versions.new(frame, legal_codes(pattern))
+  var matches = List<Match>()
+  for id, bytes in @records {
+    if not has_sizes(bytes, frame, pattern.placements.size) { continue }
+    (_, stored) = read_record(bytes) catch _ { never }
+    found = versions.nearness_to(Layout.new(frame, stored, :unchanged), tolerance) else continue
+    matches.push(Match { id, nearness: found })
+  }
+
+  // The sort is stable, so ties stay in order of id.
+  matches.sort_by(each => rank(each.nearness))
+  matches
 }
 
 fn Library.insert(edit self, take record: List<u8>) -> Entry {

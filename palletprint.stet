@@ -32,6 +32,7 @@ pub type Illegal = pattern.Illegal
 pub type Symmetry = pattern.Symmetry
 pub type Slide = pattern.Slide
 pub type Nearness = pattern.Nearness
+pub type Match = pattern.Match
 pub type Damaged = record.Damaged
 pub type Key = fingerprints.Key
 pub type Library = library.Library
@@ -121,7 +122,7 @@ fn canonical_codes(layer: Pattern) -> List<Code> fails Illegal {
 }
 
 // Returns the cartons' codes, sorted.
-fn legal_codes(layer: Pattern) -> List<Code> fails Illegal {
+internal fn legal_codes(layer: Pattern) -> List<Code> fails Illegal {
   spec frame = Frame.of(layer)
 
   claim succeeds == is_legal(layer)
@@ -143,7 +144,7 @@ spec fn is_record_of(bytes: [u8], frame: Frame, stored: [Code]) -> Bool {
     and none_overlap(frame.footprints(stored))
 }
 
-fn read_record(bytes: [u8]) -> (Frame, List<Code>) fails Damaged {
+internal fn read_record(bytes: [u8]) -> (Frame, List<Code>) fails Damaged {
   claim if succeeds { is_record_of(bytes, result.0, result.1) }
   claim if fails problem { damage.is_in(problem, bytes) }
   claim every sizes: Frame {

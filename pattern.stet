@@ -31,6 +31,9 @@ pub data Slide { x: Int, y: Int }
 // within `distance` cells of its partner, in x and in y.
 pub data Nearness { distance: Int, symmetry: Symmetry, slide: Slide }
 
+// A pattern that a search found in a library, and how near it is.
+pub data Match { id: Size, nearness: Nearness }
+
 // One cell of a pallet.
 pub data Cell { x: Int, y: Int }
 

@@ -1,7 +1,7 @@
 // A slow, plain version of the package, written from SPEC.md and NOTES.md. It calls none of the
 // package's code.
 
-import palletprint { Cell, Nearness, Pattern, Placement, Rectangle, Slide, Symmetry }
+import palletprint { Cell, Match, Nearness, Pattern, Placement, Rectangle, Slide, Symmetry }
 
 // Returns the cells that a carton covers along the pallet, and across it.
 fn spans(pattern: Pattern, placement: Placement) -> (Int, Int) {
@@ -178,4 +178,16 @@ pub fn compare(a: Pattern, b: Pattern) -> Nearness? {
   }
 
   ways.min_by(way => (way.distance, slide_length(way.slide)))
+}
+
+// `held` is a library's patterns, by id.
+pub fn search(held: [Pattern], pattern: Pattern, tolerance: Int) -> List<Match> {
+  var matches = List<Match>()
+  for id, other in held {
+    if compare(pattern, other) is some(nearness) and nearness.distance <= tolerance {
+      matches.push(Match { id, nearness })
+    }
+  }
+
+  matches.sorted_by(each => (each.nearness.distance, slide_length(each.nearness.slide), each.id))
 }

@@ -1,7 +1,7 @@
 // Patterns for the other tests.
 
 import palletprint {
-  Key, Nearness, Orientation, Pattern, Placement, Rectangle, Side, Slide, Symmetry,
+  Key, Library, Nearness, Orientation, Pattern, Placement, Rectangle, Side, Slide, Symmetry,
 }
 import random
 import ./model
@@ -133,4 +133,16 @@ fn shifted(placement: Placement, x: Int, y: Int) -> Placement {
 // The key whose bytes count up from `first`.
 pub fn key_from(first: u8) -> Key {
   Key.of(List.filled_by(16, i => first +% u8(i))) else panic("a key has 16 bytes")
+}
+
+pub fn library_of(patterns: [Pattern]) -> Library {
+  var library = Library.new(key_from(0))
+  for pattern in patterns { _ = library.add(pattern) }
+  library
+}
+
+// The members of two families, in turns.
+pub fn two_families(seeds: (u64, u64), count: Int) -> List<Pattern> {
+  families = [family(seeds.0, count), family(seeds.1, count)]
+  List.filled_by(2 * count, i => families[i % 2][i / 2])
 }
