@@ -2,6 +2,7 @@
 
 import ./codes { Frame }
 import ./damage
+import ./groups
 import ./layout { Layout }
 import ./meaning { is_legal, is_true_of }
 import ./nearness { Versions, rank }
@@ -125,6 +126,13 @@ pub fn Library.search(self, pattern: Pattern, tolerance: Int) -> List<Match> fai
   // The sort is stable, so ties stay in order of id.
   matches.sort_by(each => rank(each.nearness))
   matches
+}
+
+// Returns the groups of two or more near patterns, in order of their leaders. Each lists its ids,
+// lowest first, so it begins with its leader. In order of id, each pattern joins the nearest leader
+// so far that's within `tolerance`, or the lowest if they tie, or else becomes a leader.
+pub fn Library.group(self, tolerance: Int) -> List<List<Size>> {
+  groups.gather(groups.choose_leaders(@records, tolerance))
 }
 
 fn Library.insert(edit self, take record: List<u8>) -> Entry {

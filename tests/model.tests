@@ -191,3 +191,18 @@ pub fn search(held: [Pattern], pattern: Pattern, tolerance: Int) -> List<Match> 
 
   matches.sorted_by(each => (each.nearness.distance, slide_length(each.nearness.slide), each.id))
 }
+
+pub fn group(held: [Pattern], tolerance: Int) -> List<List<Size>> {
+  var groups = List<List<Size>>()
+  for id, pattern in held {
+    leaders = groups.map(members => held[members[0]])
+    matches = search(leaders, pattern, tolerance)
+    if matches.min_by(each => (each.nearness.distance, each.id)) is some(nearest) {
+      groups[nearest.id].push(id)
+    } else {
+      groups.push([id])
+    }
+  }
+
+  groups.filter(members => members.size >= 2)
+}

@@ -1,0 +1,60 @@
+import palletprint { Library, Pattern, decode }
+import ./model
+import ./samples {
+  along, centered, corner, everyday, far, gapped, key_from, library_of, pair, size, two_families,
+}
+
+fn pairs(xs: [Int]) -> Library { library_of(xs.map(pair)) }
+
+test "each pattern joins the nearest leader so far" {
+  library = pairs([380, 388, 396, 390, 420, 386])
+  expect library.group(5) == [[0, 1, 5], [2, 3]]
+  expect library.group(1) == [[1, 3, 5]]
+  expect library.group(each(0, -1, Int.min_value())) == []
+  expect library.group(each(20, Int.max_value())) == [[0, 1, 2, 3, 4, 5]]
+}
+
+test "a pattern that's as near to two leaders joins the lower" {
+  expect pairs(each([380, 396, 388], [396, 380, 388])).group(4) == [[0, 2]]
+}
+
+test "a length of slide doesn't settle a tie between leaders" {
+  // The last is at distance 4 from both, and needs a shorter slide to reach the second.
+  slid = everyday([along(100, 100), along(480, 100)])
+  expect library_of([slid, pair(396), pair(388)]).group(4) == [[0, 2]]
+}
+
+test "no tolerance groups patterns that aren't near" {
+  expect pairs([380, 519]).group(Int.max_value()) == []
+}
+
+test "groups are in order of their leaders, whatever their sizes and whenever they're joined" {
+  wider = [pair(380), pair(382)].map(each => Pattern { ..each, pallet: size(1200, 1000) })
+  library = library_of([pair(600), corner, wider[0], pair(380), wider[1], pair(382), centered])
+  expect library.group(1) == [[1, 6], [2, 4], [3, 5]]
+}
+
+test "a negative tolerance doesn't even group layers that were only slid" {
+  expect library_of([corner, centered]).group(0) == [[0, 1]]
+  expect library_of([corner, centered]).group(-1) == []
+}
+
+test "an empty library has no groups" { expect library_of([]).group(5) == [] }
+
+test "near patterns keep their own ids, records and fingerprints" {
+  var library = library_of([gapped, centered, corner])
+  records = copy library.records
+  expect library.group(3) == [[0, 1, 2]] and library.search(far, 3).size == 3
+  expect library.records == records and library.add(far) == :duplicate(2)
+  for id, record in records {
+    expect library.with_fingerprint(key_from(0).fingerprint(record)) == [id]
+  }
+}
+
+test "grouping matches the model" (seeds: (u64, u64)) {
+  library = library_of(two_families(seeds, 6))
+  held = library.records.map(record => decode(record))
+  for tolerance in [0, 1, 2, 99] {
+    expect library.group(tolerance) == model.group(held, tolerance)
+  }
+}
