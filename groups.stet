@@ -1,28 +1,36 @@
 // Sorts a library's patterns into groups, each of which is near its leader.
 
-import ./codes { Frame }
 import ./layout { Layout }
 import ./nearness { Versions }
 import ./palletprint { read_record }
+import ./record { header_of }
 
 type Leader { id: Size, layout: Layout }
 
 // Returns the id of each record's leader, which is its own if it leads.
 pub fn choose_leaders(records: [List<u8>], tolerance: Int) -> List<Size> {
-  // Only patterns with the same sizes and count can be near, so no others are compared.
-  var leaders = Map<(Frame, Size), List<Leader>>(), chosen = List<Size>()
-  for id, bytes in records {
-    (frame, stored) = read_record(bytes) catch _ { never }
-    edit candidates = leaders.get_or_insert((frame, stored.size), [])
-    if nearest(Versions.new(frame, stored), candidates, tolerance) is some(leader) {
-      chosen.push(leader)
-    } else {
-      candidates.push(Leader { id, layout: Layout.new(frame, stored, :unchanged) })
-      chosen.push(id)
-    }
+  all_ids: List<Size> = List.filled_by(records.size, id => id)
+  var chosen = copy all_ids
+
+  // Only patterns with the same header can be near. Taking them together keeps their leaders in the
+  // processor's cache.
+  for _, ids in all_ids.group_by(id => header_of(records[id])) {
+    if ids.size >= 2 { choose_among(records, ids, tolerance, edit chosen) }
   }
 
   chosen
+}
+
+fn choose_among(records: [List<u8>], ids: [Size], tolerance: Int, edit chosen: List<Size>) {
+  var leaders = List<Leader>()
+  for id in ids {
+    (frame, stored) = read_record(records[id]) catch _ { never }
+    if nearest(Versions.new(frame, stored), leaders, tolerance) is some(leader) {
+      chosen[id] = leader
+    } else {
+      leaders.push(Leader { id, layout: Layout.new(frame, stored, :unchanged) })
+    }
+  }
 }
 
 // Returns the id of the nearest leader that's within the tolerance, or of the first if they tie.

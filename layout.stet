@@ -8,13 +8,13 @@ import ./symmetry { mirror }
 // that start in one band are at least that far apart in x, or they'd overlap.
 pub data Carton { band: u16, x: u16, y: u16, is_crosswise: Bool }
 
-// The cartons are in order of band and then x. `left` and `top` are their least x and y, or 0 if
-// there are none.
+// The cartons are in order of band and then x. `xs` and `ys` hold their x and their y, each sorted
+// by itself.
 pub type Layout {
   pub readonly frame: Frame,
   pub readonly cartons: List<Carton>,
-  pub readonly left: u16,
-  pub readonly top: u16,
+  pub readonly xs: List<u16>,
+  pub readonly ys: List<u16>,
 }
 
 fn position(band: u16, x: Int) -> Int { Int(band) * 65_536 + x }
@@ -25,9 +25,10 @@ pub fn Layout.new(frame: Frame, codes: [Code], symmetry: Symmetry) -> Layout {
 
   var cartons = codes.map(code => to_carton(frame, mirror(frame, code, symmetry)))
   cartons.sort_by_int(carton => position(carton.band, carton.x))
-  left = cartons.map(carton => carton.x).min() else 0
-  top = cartons.map(carton => carton.y).min() else 0
-  Layout { frame, cartons, left, top }
+  var xs = cartons.map(carton => carton.x), ys = cartons.map(carton => carton.y)
+  xs.sort()
+  ys.sort()
+  Layout { frame, cartons, xs, ys }
 }
 
 fn to_carton(frame: Frame, code: Code) -> Carton {

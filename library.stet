@@ -9,7 +9,7 @@ import ./nearness { Versions, rank }
 import ./palletprint {
   Damaged, Illegal, Key, Match, Pattern, decode, encode, legal_codes, read_record,
 }
-import ./record { has_sizes }
+import ./record { header_of }
 
 // A pattern's id is its position in `records`, and never changes.
 pub type Library { key: Key, pub readonly records: List<List<u8>>, index: Map<u64, List<Size>> }
@@ -113,12 +113,12 @@ pub fn Library.with_fingerprint(self, fingerprint: u64) -> List<Size> {
 // `compare` gives for this one and its decoded record. They're in order of distance, then length of
 // slide, then id.
 pub fn Library.search(self, pattern: Pattern, tolerance: Int) -> List<Match> fails Illegal {
-  frame = Frame.of(pattern)
-  versions = Versions.new(frame, legal_codes(pattern))
+  wanted = encode(pattern)
+  versions = Versions.new(Frame.of(pattern), legal_codes(pattern))
   var matches = List<Match>()
   for id, bytes in @records {
-    if not has_sizes(bytes, frame, pattern.placements.size) { continue }
-    (_, stored) = read_record(bytes) catch _ { never }
+    if header_of(bytes) != header_of(wanted) { continue }
+    (frame, stored) = read_record(bytes) catch _ { never }
     found = versions.nearness_to(Layout.new(frame, stored, :unchanged), tolerance) else continue
     matches.push(Match { id, nearness: found })
   }

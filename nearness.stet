@@ -1,8 +1,9 @@
 // Measures how near two layers are, without trying every slide or pairing.
 //
-// If some slide brings each carton within d of its partner, it also brings the layers' left and top
-// edges within d of each other. So lining up those edges brings each carton within 2d of its
-// partner. That's less than half a carton's shorter side, where no other carton can be, so a
+// Say that a slide brings each carton within d of its partner. Then it also brings the least x of
+// one layer within d of the other's, and the second least, and so on, and the same goes for y. That
+// rules out most layers at once. It also gives the slide to within d, and so each carton's partner
+// to within 2d. That's less than half a carton's shorter side, where no other carton can be, so a
 // symmetry has only one pairing that's worth trying.
 
 import ./codes { Code, Frame }
@@ -42,6 +43,21 @@ pub fn rank(found: Nearness) -> (Int, Int) {
 // The least and the greatest of the offsets from cartons to their partners, in x or in y.
 data Spread { low: Int, high: Int }
 
+// Pairs the numbers by their places in the lists. It has no early exit, so that it's vectorized.
+simd fn spread_between(from: [u16], to: [u16]) -> Spread {
+  require from.size == to.size
+
+  if from.is_empty() { return Spread { low: 0, high: 0 } }
+  var low = i32(to[0]) - i32(from[0]), high = low
+  for i in 0..from.size {
+    offset = i32(to[i]) - i32(from[i])
+    low = min(low, offset)
+    high = max(high, offset)
+  }
+
+  Spread { low, high }
+}
+
 fn Spread.including(self, offset: Int) -> Spread {
   Spread { low: min(@low, offset), high: max(@high, offset) }
 }
@@ -56,12 +72,14 @@ fn Spread.shortest_slide(self, error: Int) -> Int { max(@high - error, min(@low 
 fn fit(version: Layout, symmetry: Symmetry, target: Layout, limit: Int) -> Nearness? {
   if version.frame != target.frame or version.cartons.size != target.cartons.size { return none }
 
-  // The offset between the edges is within the spread of the cartons' own, so it can start it.
-  edge_x = Int(target.left) - version.left
-  edge_y = Int(target.top) - version.top
-  var along = Spread { low: edge_x, high: edge_x }, across = Spread { low: edge_y, high: edge_y }
+  var along = spread_between(version.xs, target.xs)
+  if along.error() > limit { return none }
+  var across = spread_between(version.ys, target.ys)
+  if across.error() > limit { return none }
+
+  rough = Slide { x: along.low, y: across.low }
   for carton in version.cartons {
-    partner = try target.carton_near(carton.x + edge_x, carton.y + edge_y, 2 * limit)
+    partner = try target.carton_near(carton.x + rough.x, carton.y + rough.y, 2 * limit)
     if partner.is_crosswise != carton.is_crosswise { return none }
     along = along.including(Int(partner.x) - carton.x)
     across = across.including(Int(partner.y) - carton.y)

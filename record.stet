@@ -182,15 +182,8 @@ pub fn unpack(bytes: [u8]) -> (Frame, List<Code>) fails Damaged {
   (frame, codes)
 }
 
-// Whether a record has these sizes and this many cartons. It reads only the header.
-pub fn has_sizes(bytes: [u8], frame: Frame, count: Size) -> Bool {
-  bytes.size >= header_size
-    and bytes.load_le16(0) == frame.pallet.length
-    and bytes.load_le16(2) == frame.pallet.width
-    and bytes.load_le16(4) == frame.carton.length
-    and bytes.load_le16(6) == frame.carton.width
-    and bytes.load_le32(8) == count
-}
+// Returns the bytes that hold a record's sizes and its number of cartons.
+pub fn header_of(bytes: [u8]) -> [u8] { bytes.first_items(header_size) }
 
 fn side_at(bytes: [u8], at: Size) -> Side fails Damaged {
   require at + 2 <= bytes.size
