@@ -1,5 +1,5 @@
 # palletprint
-A Stet package for the layer patterns of a rectangular pallet. It packs a pattern into a compact record that's the same however the pattern is flipped or turned half around, and fingerprints records with a secret key, so that a library can index them and merge duplicates.
+A Stet package for the layer patterns of a rectangular pallet. It packs a pattern into a compact record that's the same however the pattern is flipped or turned half around, and fingerprints records with a secret key, so that a library can index them and merge duplicates. It also finds the patterns that are nearly the same.
 
 Add it to your program with `stet add PATH/TO/THIS/FOLDER warehouse/palletprint`.
 
@@ -35,10 +35,27 @@ fn main() {
   var library = Library.new(key)
   _ = library.add(pattern)
   Console.print("{library.add(flipped) == :duplicate(0)}")  // true
+
+  // The same layer, moved 50 cells along the pallet, with a gap of 4 between its cartons.
+  loose = Pattern {
+    ..pattern,
+    placements: [
+      Placement { x: 50, y: 0, orientation: :lengthwise },
+      Placement { x: 454, y: 0, orientation: :crosswise },
+    ],
+  }
+
+  if palletprint.compare(pattern, loose) is some(found) {
+    Console.print("{found.distance} {found.symmetry} {found.slide.x}")  // 2 unchanged 52
+  }
+
+  _ = library.add(loose)
+  Console.print("{library.search(loose, 2).map(found => found.id)}")  // [1, 0]
+  Console.print("{library.group(2)}")  // [[0, 1]]
 }
 ```
 
-demo/main.stet is a longer program, which merges three sites' patterns and draws them. Build it with `stet build demo/main.stet -o tmp/demo`.
+demo/main.stet is a longer program, which merges three sites' patterns, draws them and finds the near ones. Build it with `stet build demo/main.stet -o tmp/demo`.
 
 ## Calls
 Sizes and positions are in cells, whose size you choose. A side is 1 to 65,535 cells. A placement names the carton's cell that's nearest to (0, 0), with x along the pallet's length.
@@ -48,13 +65,25 @@ Sizes and positions are in cells, whose size you choose. A side is 1 to 65,535 c
 | `encode(pattern)` | Returns the record. It fails with `:off_pallet(index)` or `:overlap(cell)`, as does every call that takes a pattern. |
 | `decode(bytes)` | Returns the canonical pattern. It fails with `:truncated`, `:trailing_bytes`, `:bad_sides`, `:too_many_cartons`, `:unused_bits_set`, `:illegal(why)` or `:not_canonical`. |
 | `is_same(a, b)` | Says whether two patterns are the same up to symmetry. |
+| `compare(a, b)` | Returns a `Nearness`, which has a `distance` and the `symmetry` and `slide` that reach it, or none if the patterns aren't near. |
 | `canonical(pattern)`, `validate(pattern)` | Return the canonical pattern, or just check it, without making a record. |
 | `Key.of(bytes)`, `key.fingerprint(record)` | Make a key from 16 secret bytes, and return a record's 64-bit SipHash-2-4. |
 | `library.add(pattern)`, `library.add_record(bytes)` | Return `:added(id)` or `:duplicate(id)`. |
 | `library.find(pattern)`, `library.with_fingerprint(n)` | Return a pattern's id, or the ids that have a fingerprint. |
+| `library.search(pattern, tolerance)` | Returns a `Match`, which has an `id` and a `nearness`, for each pattern that's near this one and within the tolerance. |
+| `library.group(tolerance)` | Returns the groups of two or more near patterns, each as its ids with its leader first. |
 | `library.records` | The records, by id. A Library lives in memory, so save these, and pass them to `add_record` to load or merge them. |
 
 Two patterns may share a fingerprint by chance, so use one as an index, and not as proof that patterns are the same. `Library` always compares the records too.
+
+## Nearness
+Two patterns can be near only if they have the same pallet, carton and number of cartons. Apply a symmetry to the first, slide its whole layer, even past the pallet's edge, and pair its cartons one to one with those of the second that lie the same way. The error is the largest difference between partners, in x or in y. The *distance* is the least error that any symmetry, slide and pairing give, and the patterns are *near* if four times that is less than the carton's shorter side.
+
+- **Comparing.** Of the ways to reach the distance, `compare` gives the one with the shortest slide, whose length is its x plus its y, ignoring signs. If that ties, it gives the first of `:unchanged`, `:end_for_end`, `:side_to_side` and `:half_turn`.
+- **Searching.** Matches are listed by distance, then length of slide, then id. Each symmetry and slide lead from your pattern to the id's decoded record, which may be a flip of the pattern that was added.
+- **Grouping.** In order of id, each pattern joins the nearest leader so far that's near it and within the tolerance, or the lowest if they tie. If there's none, it becomes a leader. Groups are listed in order of their leaders. Two members of a group needn't be within the tolerance of each other.
+
+A tolerance is in cells, and may be any Int. A negative one finds nothing, and a huge one finds all that's near. Nearness is only reported, so near patterns keep their own records, fingerprints and ids.
 
 ## The record
 | Size | Field |

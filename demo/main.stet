@@ -1,6 +1,7 @@
-// Merges the patterns that three sites sent in, and draws what's left.
+// Merges the patterns that three sites sent in, draws what's left, and finds the layers that are
+// nearly the same.
 
-import palletprint { Key, Library, Pattern, Placement, Rectangle }
+import palletprint { Key, Library, Nearness, Pattern, Placement, Rectangle }
 
 fn along(x: Int, y: Int) -> Placement { Placement { x, y, orientation: :lengthwise } }
 
@@ -49,6 +50,42 @@ fn drawing(pattern: Pattern) -> Text {
   rows.map(row => row.map(letter => "{letter}").join(" ")).join("\n")
 }
 
+// Eight crosswise cartons of 380 × 280 mm. A cell is 1 mm here, so that small gaps show.
+fn block(x: Int, y: Int, gap: Int) -> Pattern {
+  Pattern {
+    pallet: Rectangle { length: 1200, width: 800 },
+    carton: Rectangle { length: 380, width: 280 },
+    placements: List.filled_by(8, i => across(x + i / 2 * (280 + gap), y + i % 2 * (380 + gap))),
+  }
+}
+
+fn described(found: Nearness) -> Text {
+  symmetry = found.symmetry.name.replace("_", " ")
+  "distance {found.distance}, {symmetry}, slide ({found.slide.x}, {found.slide.y})"
+}
+
+fn show_nearness(key: Key) {
+  names = ["gapped", "centered", "corner"]
+  layers = [block(0, 0, 2), block(40, 20, 0), block(0, 0, 0)]
+  var library = Library.new(key)
+  for pattern in layers { _ = library.add(pattern) }
+
+  Console.print("\nThree sites wrote one layer as three patterns: {names.join(", ")}")
+  if palletprint.compare(layers[2], layers[0]) is some(found) {
+    Console.print("Corner with gapped: {described(found)}")
+  }
+
+  Console.print("Within 3 mm of that layer in the far corner:")
+  for found in library.search(block(80, 40, 0), 3) {
+    Console.print("  {names[found.id]}: {described(found.nearness)}")
+  }
+
+  for tolerance in [0, 3] {
+    groups = library.group(tolerance).map(ids => ids.map(id => names[id]).join(", "))
+    Console.print("Grouped within {tolerance} mm: {groups.join("; ")}")
+  }
+}
+
 fn main() {
   // A real program makes its key once, and keeps it with its other secrets.
   key = Key.of(Random.bytes(16)) else panic("16 bytes make a key")
@@ -71,4 +108,6 @@ fn main() {
     )
     Console.print(drawing(palletprint.decode(record)))
   }
+
+  show_nearness(key)
 }
