@@ -77,6 +77,11 @@ pub spec fn Frame.holds(self, codes: [Code]) -> Bool {
   every code in codes { @is_on_pallet(code) and not @is_turned_square(code) }
 }
 
+// Whether the codes are those of a pattern's cartons, in any order.
+pub spec fn Frame.stands_for(self, codes: [Code], pattern: Pattern) -> Bool {
+  self == Frame.of(pattern) and is_permutation(@footprints(codes), footprints(pattern))
+}
+
 // Returns the code of each placement, in the pattern's own order.
 pub fn from_pattern(pattern: Pattern) -> List<Code> fails Illegal {
   spec frame = Frame.of(pattern)

@@ -11,6 +11,7 @@ part proofs/form, proofs/laws
 
 import ./codes { Code, Frame }
 import ./damage
+import ./distance
 import ./fingerprints
 import ./format
 import ./layout { Layout }
@@ -94,6 +95,19 @@ pub fn is_same(a: Pattern, b: Pattern) -> Bool fails Illegal {
 // that near to `b`, or none if they aren't near. Of several ways, it gives the one with the
 // shortest slide, and then the earliest symmetry.
 pub fn compare(a: Pattern, b: Pattern) -> Nearness? fails Illegal {
+  claim succeeds == (is_legal(a) and is_legal(b))
+  claim if fails problem {
+    is_true_of(problem, if is_legal(a) { b } else { a })
+  }
+
+  claim if succeeds {
+    if result is some(found) {
+      distance.is_best(a, b, found) and nearness.is_short(found.slide)
+    } else {
+      not distance.are_near(a, b)
+    }
+  }
+
   versions = Versions.new(Frame.of(a), legal_codes(a))
   target = Layout.new(Frame.of(b), legal_codes(b), :unchanged)
   versions.nearness_to(target, Int.max_value())

@@ -1,0 +1,101 @@
+// What nearness means, in the words that the package's claims use. It knows nothing of layouts, and
+// calls none of the code that it judges.
+
+part proofs/distance
+
+import ./meaning { Footprint, all_moved, footprints }
+import ./pattern { Nearness, Pattern, Slide, Symmetry }
+
+// Whether two cartons have one shape, and the slide brings the first within `error` of the second.
+pub spec fn is_close(a: Footprint, b: Footprint, slide: Slide, error: Int) -> Bool {
+  a.x_end - a.x_start == b.x_end - b.x_start
+    and a.y_end - a.y_start == b.y_end - b.y_start
+    and -error <= a.x_start + slide.x - b.x_start <= error
+    and -error <= a.y_start + slide.y - b.y_start <= error
+}
+
+// For each carton of one layer, the index of its partner in another.
+pub spec data Pairing { partners: List<Int> }
+
+// Whether each carton is close to a partner of its own, and none is left over.
+pub spec fn is_pairing(
+  a: [Footprint],
+  b: [Footprint],
+  partners: [Int],
+  slide: Slide,
+  error: Int,
+) -> Bool {
+  a.size == b.size
+    and partners.size == a.size
+    and every i in 0..a.size {
+      0 <= partners[i] < b.size and is_close(a[i], b[partners[i]], slide, error)
+    }
+    and every i in 0..a.size {
+      every j in 0..i { partners[i] != partners[j] }
+    }
+}
+
+pub spec fn can_pair(a: [Footprint], b: [Footprint], slide: Slide, error: Int) -> Bool {
+  any pairing: Pairing { is_pairing(a, b, pairing.partners, slide, error) }
+}
+
+pub spec fn shorter_side(pattern: Pattern) -> Int {
+  min(pattern.carton.length, pattern.carton.width)
+}
+
+pub spec fn are_comparable(a: Pattern, b: Pattern) -> Bool {
+  a.pallet == b.pallet
+    and (a.carton == b.carton
+      or a.carton.length == b.carton.width and a.carton.width == b.carton.length)
+    and a.placements.size == b.placements.size
+}
+
+// Whether this symmetry and slide bring each carton of `a` within this distance of its own partner
+// in `b`, and the distance is small enough to count as near.
+pub spec fn reaches(a: Pattern, b: Pattern, way: Nearness) -> Bool {
+  are_comparable(a, b)
+    and 0 <= 4 * way.distance < shorter_side(a)
+    and can_pair(
+      all_moved(a.pallet, footprints(a), way.symmetry),
+      footprints(b),
+      way.slide,
+      way.distance,
+    )
+}
+
+pub spec fn are_near(a: Pattern, b: Pattern) -> Bool {
+  any way: Nearness { reaches(a, b, way) }
+}
+
+// Whether the patterns are near, at a distance of at most the tolerance.
+pub spec fn are_within(a: Pattern, b: Pattern, tolerance: Int) -> Bool {
+  any way: Nearness { reaches(a, b, way) and way.distance <= tolerance }
+}
+
+pub spec fn slide_length(slide: Slide) -> Int { max(slide.x, -slide.x) + max(slide.y, -slide.y) }
+
+pub spec fn symmetry_order(symmetry: Symmetry) -> Int {
+  match symmetry {
+    :unchanged => 0
+    :end_for_end => 1
+    :side_to_side => 2
+    :half_turn => 3
+  }
+}
+
+// The lesser distance wins, then the shorter slide, and then the earlier symmetry.
+pub spec fn is_better(a: Nearness, b: Nearness) -> Bool {
+  if a.distance != b.distance { return a.distance < b.distance }
+  if slide_length(a.slide) != slide_length(b.slide) {
+    return slide_length(a.slide) < slide_length(b.slide)
+  }
+
+  symmetry_order(a.symmetry) < symmetry_order(b.symmetry)
+}
+
+// Whether this way reaches `b` from `a`, and is better than every other that does.
+pub spec fn is_best(a: Pattern, b: Pattern, way: Nearness) -> Bool {
+  reaches(a, b, way) and every other: Nearness {
+    if reaches(a, b, other) { other == way or is_better(way, other) }
+  }
+}
