@@ -3,7 +3,7 @@
 
 part proofs/distance
 
-import ./meaning { Footprint, all_moved, footprints }
+import ./meaning { Footprint, all_moved, are_alike, footprints, is_legal }
 import ./pattern { Nearness, Pattern, Slide, Symmetry }
 
 // Whether two cartons have one shape, and the slide brings the first within `error` of the second.
@@ -70,6 +70,11 @@ pub spec fn are_near(a: Pattern, b: Pattern) -> Bool {
 // Whether the patterns are near, at a distance of at most the tolerance.
 pub spec fn are_within(a: Pattern, b: Pattern, tolerance: Int) -> Bool {
   any way: Nearness { reaches(a, b, way) and way.distance <= tolerance }
+}
+
+// Whether a slide is no longer than the largest pallet.
+pub spec fn is_short(slide: Slide) -> Bool {
+  -65_535 <= slide.x <= 65_535 and -65_535 <= slide.y <= 65_535
 }
 
 pub spec fn slide_length(slide: Slide) -> Int { max(slide.x, -slide.x) + max(slide.y, -slide.y) }

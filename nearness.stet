@@ -10,7 +10,7 @@ part proofs/nearness
 
 import ./codes { Code, Frame }
 import ./distance {
-  all_have_partners, are_within, is_best, is_better, is_close, reaches, slide_length,
+  all_have_partners, are_within, is_best, is_better, is_close, is_short, reaches, slide_length,
 }
 import ./layout { Carton, Layout }
 import ./meaning { Footprint, all_moved, footprints, is_legal }
@@ -83,11 +83,6 @@ pub fn Versions.nearness_to(self, target: Layout, tolerance: Int) -> Nearness? {
   }
 
   best
-}
-
-// Whether a slide is no longer than the largest pallet.
-pub spec fn is_short(slide: Slide) -> Bool {
-  -65_535 <= slide.x <= 65_535 and -65_535 <= slide.y <= 65_535
 }
 
 // Sorts the nearest first, and then the one with the shortest slide.

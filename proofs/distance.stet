@@ -96,3 +96,138 @@ pub proof fn partners_keep_counts(
     }
   }
 }
+
+proof fn legal_cartons_are_spaced(layer: Pattern, symmetry: Symmetry) {
+  require is_legal(layer)
+
+  claim are_spaced(all_moved(layer.pallet, footprints(layer), symmetry), shorter_side(layer))
+}
+
+// `reaches`, without saying that the partners differ.
+pub proof fn reaching_needs_only_partners(a: Pattern, b: Pattern, way: Nearness) {
+  require is_legal(a)
+
+  spec moved = all_moved(a.pallet, footprints(a), way.symmetry)
+
+  claim reaches(a, b, way)
+    == (are_comparable(a, b)
+      and 0 <= 4 * way.distance < shorter_side(a)
+      and all_have_partners(moved, footprints(b), way.slide, way.distance))
+
+  legal_cartons_are_spaced(a, way.symmetry)
+  if 0 <= 4 * way.distance < shorter_side(a) {
+    partners_make_pairing(moved, footprints(b), way.slide, way.distance, shorter_side(a))
+  }
+}
+
+// The layers are of one size, so no carton of the second is left without a partner.
+proof fn pairing_leaves_none(a: [Footprint], b: [Footprint], slide: Slide, error: Int) {
+  require can_pair(a, b, slide, error)
+
+  claim every partner in b {
+    any carton in a { is_close(carton, partner, slide, error) }
+  }
+
+  prove every pairing: Pairing {
+    if is_pairing(a, b, pairing.partners, slide, error) {
+      every j in 0..b.size {
+        any i in 0..a.size { pairing.partners[i] == j }
+      }
+    }
+  } by {
+    pigeonhole_in_range(pairing.partners, partner => partner, 0, b.size)
+  }
+}
+
+// The way back has the same symmetry. Its slide is the opposite one, in each direction that the
+// symmetry doesn't reverse already.
+pub proof fn ways_reverse(a: Pattern, b: Pattern, way: Nearness) {
+  require is_legal(b), reaches(a, b, way), is_short(way.slide)
+
+  claim are_within(b, a, way.distance)
+
+  slide = Slide {
+    x: if way.symmetry.reverses_x { way.slide.x } else { -way.slide.x },
+    y: if way.symmetry.reverses_y { way.slide.y } else { -way.slide.y },
+  }
+
+  moved_a = all_moved(a.pallet, footprints(a), way.symmetry)
+  moved_b = all_moved(b.pallet, footprints(b), way.symmetry)
+  pairing_leaves_none(moved_a, footprints(b), way.slide, way.distance)
+  prove every j in 0..moved_b.size {
+    every i in 0..moved_a.size {
+      if is_close(moved_a[i], footprints(b)[j], way.slide, way.distance) {
+        is_close(moved_b[j], footprints(a)[i], slide, way.distance)
+      }
+    }
+  }
+
+  prove all_have_partners(moved_b, footprints(a), slide, way.distance)
+  reaching_needs_only_partners(b, a, Nearness { ..way, slide })
+  prove reaches(b, a, Nearness { ..way, slide })
+}
+
+// Another version of `a` reaches `b` by first undoing its own symmetry.
+pub proof fn versions_reach_as_far(a: Pattern, version: Pattern, b: Pattern, way: Nearness) {
+  require is_legal(a), is_legal(version), are_alike(version, a), reaches(a, b, way)
+
+  claim are_within(version, b, way.distance)
+
+  prove every first: Symmetry {
+    if is_permutation(all_moved(a.pallet, footprints(version), first), footprints(a)) {
+      reaches(version, b, Nearness { ..way, symmetry: meaning.combined(first, way.symmetry) })
+    }
+  } by {
+    both = meaning.combined(first, way.symmetry)
+    meaning.moves_combine(a.pallet, footprints(version), footprints(a), first, way.symmetry)
+    reaching_needs_only_partners(a, b, way)
+    reaching_needs_only_partners(version, b, Nearness { ..way, symmetry: both })
+    partners_ignore_order(
+      all_moved(a.pallet, footprints(version), both),
+      footprints(b),
+      all_moved(a.pallet, footprints(a), way.symmetry),
+      footprints(b),
+      way.slide,
+      way.distance,
+    )
+  }
+}
+
+pub spec fn exact(symmetry: Symmetry) -> Nearness {
+  Nearness { distance: 0, symmetry, slide: Slide { x: 0, y: 0 } }
+}
+
+proof fn members_make_permutation(a: [Footprint], b: [Footprint], side: Int) {
+  require side > 0, are_spaced(a, side), a.size == b.size, every carton in a { b.has(carton) }
+
+  claim is_permutation(a, b)
+
+  decreases a.size
+
+  if a.last() is some(last) and b.find(last) is some(at) {
+    rest = a[..a.size - 1]
+    prove every carton in rest { b.without(at).has(carton) }
+    members_make_permutation(rest, b.without(at), side)
+    prove a == rest + [last]
+    prove is_permutation(b.without(at) + [last], b)
+  }
+}
+
+pub proof fn exact_ways_are_versions(a: Pattern, b: Pattern) {
+  require is_legal(a)
+
+  claim are_alike(a, b) == any symmetry: Symmetry { reaches(a, b, exact(symmetry)) }
+
+  prove every symmetry: Symmetry {
+    reaches(a, b, exact(symmetry))
+      == (are_comparable(a, b)
+        and is_permutation(all_moved(a.pallet, footprints(a), symmetry), footprints(b)))
+  } by {
+    moved = all_moved(a.pallet, footprints(a), symmetry)
+    reaching_needs_only_partners(a, b, exact(symmetry))
+    legal_cartons_are_spaced(a, symmetry)
+    if reaches(a, b, exact(symmetry)) {
+      members_make_permutation(moved, footprints(b), shorter_side(a))
+    }
+  }
+}

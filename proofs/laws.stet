@@ -62,3 +62,45 @@ pub proof fn encoding_undoes_decoding(bytes: [u8]) {
     record.one_record_per_layer(encode(layer), bytes, frame, stored)
   }
 }
+
+// Whether two patterns are near, and their distance, don't depend on which comes first.
+pub proof fn distance_ignores_order(a: Pattern, b: Pattern) {
+  claim if is_legal(a) and is_legal(b) { compare(a, b)?.distance == compare(b, a)?.distance }
+
+  if is_legal(a) and is_legal(b) {
+    if compare(a, b) is some(way) { distance.ways_reverse(a, b, way) }
+    if compare(b, a) is some(way) { distance.ways_reverse(b, a, way) }
+  }
+}
+
+// Nor do they depend on how either pattern is flipped, turned half around or listed.
+pub proof fn distance_ignores_version(a: Pattern, version: Pattern, b: Pattern) {
+  claim if is_legal(a) and is_legal(b) and are_alike(a, version) {
+    compare(version, b)?.distance == compare(a, b)?.distance
+      and compare(b, version)?.distance == compare(b, a)?.distance
+  }
+
+  if is_legal(a) and is_legal(b) and are_alike(a, version) {
+    meaning.alike_is_legal(a, version)
+    meaning.versions_swap(a.pallet, footprints(a), footprints(version))
+    if compare(a, b) is some(way) { distance.versions_reach_as_far(a, version, b, way) }
+    if compare(version, b) is some(way) { distance.versions_reach_as_far(version, a, b, way) }
+    distance_ignores_order(a, b)
+    distance_ignores_order(version, b)
+  }
+}
+
+// The distance is 0 with no slide exactly when they're the same pattern.
+pub proof fn no_distance_or_slide_exactly_if_same(a: Pattern, b: Pattern) {
+  claim if is_legal(a) and is_legal(b) {
+    is_same(a, b)
+      == (compare(a, b) is some(way) and way.distance == 0 and way.slide == Slide { x: 0, y: 0 })
+  }
+
+  if is_legal(a) and is_legal(b) {
+    distance.exact_ways_are_versions(a, b)
+    if compare(a, b) is some(way) and way.distance == 0 and way.slide == (Slide { x: 0, y: 0 }) {
+      prove way == distance.exact(way.symmetry)
+    }
+  }
+}

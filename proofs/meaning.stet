@@ -3,7 +3,7 @@
 part of meaning
 
 // The symmetry that does the work of two.
-spec fn combined(first: Symmetry, second: Symmetry) -> Symmetry {
+pub spec fn combined(first: Symmetry, second: Symmetry) -> Symmetry {
   match (first.reverses_x != second.reverses_x, first.reverses_y != second.reverses_y) {
     (false, false) => :unchanged
     (true, false) => :end_for_end
@@ -12,7 +12,7 @@ spec fn combined(first: Symmetry, second: Symmetry) -> Symmetry {
   }
 }
 
-proof fn moves_combine(
+pub proof fn moves_combine(
   pallet: Rectangle,
   a: [Footprint],
   b: [Footprint],
