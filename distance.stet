@@ -4,7 +4,7 @@
 part proofs/distance
 
 import ./meaning { Footprint, all_moved, are_alike, footprints, is_legal }
-import ./pattern { Nearness, Pattern, Slide, Symmetry }
+import ./pattern { Match, Nearness, Pattern, Slide, Symmetry }
 
 // Whether two cartons have one shape, and the slide brings the first within `error` of the second.
 pub spec fn is_close(a: Footprint, b: Footprint, slide: Slide, error: Int) -> Bool {
@@ -103,4 +103,15 @@ pub spec fn is_best(a: Pattern, b: Pattern, way: Nearness) -> Bool {
   reaches(a, b, way) and every other: Nearness {
     if reaches(a, b, other) { other == way or is_better(way, other) }
   }
+}
+
+// Matches are listed by distance, then by length of slide, then by id.
+pub spec fn is_listed_before(a: Match, b: Match) -> Bool {
+  (first, second) = (a.nearness, b.nearness)
+  if first.distance != second.distance { return first.distance < second.distance }
+  if slide_length(first.slide) != slide_length(second.slide) {
+    return slide_length(first.slide) < slide_length(second.slide)
+  }
+
+  a.id < b.id
 }

@@ -2,7 +2,7 @@
 
 import ./layout { Layout }
 import ./nearness { Versions }
-import ./palletprint { read_record }
+import ./palletprint { decode, read_accepted }
 import ./record { header_of }
 
 type Leader { id: Size, layout: Layout }
@@ -24,7 +24,7 @@ pub fn choose_leaders(records: [List<u8>], tolerance: Int) -> List<Size> {
 fn choose_among(records: [List<u8>], ids: [Size], tolerance: Int, edit chosen: List<Size>) {
   var leaders = List<Leader>()
   for id in ids {
-    (frame, stored) = read_record(records[id]) catch _ { never }
+    (frame, stored) = read_accepted(records[id])
     if nearest(Versions.new(frame, stored), leaders, tolerance) is some(leader) {
       chosen[id] = leader
     } else {

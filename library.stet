@@ -2,12 +2,13 @@
 
 import ./codes { Frame }
 import ./damage
+import ./distance { are_within, is_best, is_listed_before }
 import ./groups
 import ./layout { Layout }
 import ./meaning { is_legal, is_true_of }
 import ./nearness { Versions, rank }
 import ./palletprint {
-  Damaged, Illegal, Key, Match, Pattern, decode, encode, legal_codes, read_record,
+  Damaged, Illegal, Key, Match, Pattern, decode, encode, legal_codes, read_accepted,
 }
 import ./record { header_of }
 
@@ -113,13 +114,61 @@ pub fn Library.with_fingerprint(self, fingerprint: u64) -> List<Size> {
 // `compare` gives for this one and its decoded record. They're in order of distance, then length of
 // slide, then id.
 pub fn Library.search(self, pattern: Pattern, tolerance: Int) -> List<Match> fails Illegal {
+  claim succeeds == is_legal(pattern)
+  claim if fails problem { is_true_of(problem, pattern) }
+  claim if succeeds {
+    every found in result {
+      found.id < @records.size
+        and found.nearness.distance <= tolerance
+        and is_best(pattern, decode(@records[found.id]), found.nearness)
+    }
+  }
+
+  claim if succeeds {
+    every id, bytes in @records {
+      if are_within(pattern, decode(bytes), tolerance) {
+        any found in result { found.id == id }
+      }
+    }
+  }
+
+  claim if succeeds {
+    every i in 0..result.size {
+      every j in 0..i {
+        result[j].id != result[i].id and is_listed_before(result[j], result[i])
+      }
+    }
+  }
+
   wanted = encode(pattern)
+  proof palletprint.decoding_undoes_encoding(pattern)
+  prove distance.are_comparable(pattern, decode(wanted))
   versions = Versions.new(Frame.of(pattern), legal_codes(pattern))
+  prove versions.are_of(pattern)
   var matches = List<Match>()
   for id, bytes in @records {
+    invariant every found in matches {
+      found.id < id
+        and found.nearness.distance <= tolerance
+        and is_best(pattern, decode(@records[found.id]), found.nearness)
+    }
+
+    invariant every earlier in 0..id {
+      if are_within(pattern, decode(@records[earlier]), tolerance) {
+        any found in matches { found.id == earlier }
+      }
+    }
+
+    invariant every i in 0..matches.size {
+      every j in 0..i { matches[j].id < matches[i].id }
+    }
+
+    proof palletprint.comparable_records_share_header(bytes, wanted)
     if header_of(bytes) != header_of(wanted) { continue }
-    (frame, stored) = read_record(bytes) catch _ { never }
-    found = versions.nearness_to(Layout.new(frame, stored, :unchanged), tolerance) else continue
+    (frame, stored) = read_accepted(bytes)
+    target = Layout.new(frame, stored, :unchanged)
+    prove target.shows(decode(bytes), :unchanged)
+    found = versions.nearness_to(target, tolerance) else continue
     matches.push(Match { id, nearness: found })
   }
 

@@ -158,7 +158,7 @@ spec fn is_record_of(bytes: [u8], frame: Frame, stored: [Code]) -> Bool {
     and none_overlap(frame.footprints(stored))
 }
 
-internal fn read_record(bytes: [u8]) -> (Frame, List<Code>) fails Damaged {
+fn read_record(bytes: [u8]) -> (Frame, List<Code>) fails Damaged {
   claim if succeeds { is_record_of(bytes, result.0, result.1) }
   claim if fails problem { damage.is_in(problem, bytes) }
   claim every sizes: Frame {
@@ -189,4 +189,14 @@ internal fn read_record(bytes: [u8]) -> (Frame, List<Code>) fails Damaged {
   proof only_least_codes_are_canonical(frame, stored)
   if not symmetry.is_least(frame, stored) { fail :not_canonical }
   (frame, stored)
+}
+
+// Reads a record that has been accepted before, as a library's have.
+internal fn read_accepted(bytes: [u8]) -> (Frame, List<Code>) {
+  proved require decode(bytes) succeeds
+
+  claim result.0.holds(result.1) and none_overlap(result.0.footprints(result.1))
+  claim result.0.stands_for(result.1, decode(bytes))
+
+  read_record(bytes) catch _ { never }
 }

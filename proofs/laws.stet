@@ -104,3 +104,18 @@ pub proof fn no_distance_or_slide_exactly_if_same(a: Pattern, b: Pattern) {
     }
   }
 }
+
+// So searching and grouping lose nothing by skipping the records that have another header.
+internal proof fn comparable_records_share_header(a: [u8], b: [u8]) {
+  require decode(a) succeeds, decode(b) succeeds
+
+  claim if distance.are_comparable(decode(a), decode(b)) {
+    record.header_of(a) == record.header_of(b)
+  }
+
+  (frame, first) = read_record(a)
+  (_, second) = read_record(b)
+  if distance.are_comparable(decode(a), decode(b)) {
+    record.sizes_decide_header(a, b, frame, first, second)
+  }
+}
