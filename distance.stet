@@ -115,3 +115,39 @@ pub spec fn is_listed_before(a: Match, b: Match) -> Bool {
 
   a.id < b.id
 }
+
+// Whether a pattern leads, or has joined a leader, as the rule says. `chosen` has the leader of
+// each pattern in `held`, which is itself if it leads.
+pub spec fn is_placed(held: [Pattern], tolerance: Int, chosen: [Size], id: Int) -> Bool {
+  require 0 <= id < held.size, chosen.size == held.size
+
+  leader = chosen[id]
+  if leader == id {
+    every other in 0..id {
+      chosen[other] != other or not are_within(held[id], held[other], tolerance)
+    }
+  } else {
+    leader < id and chosen[leader] == leader and any way: Nearness {
+      is_best(held[id], held[leader], way) and way.distance <= tolerance and every other in 0..id {
+        // No leader so far is nearer, and no lower one is as near.
+        chosen[other] != other
+          or not are_within(held[id], held[other], way.distance - Int(other >= leader))
+      }
+    }
+  }
+}
+
+pub spec fn are_all_placed(held: [Pattern], tolerance: Int, chosen: [Size]) -> Bool {
+  chosen.size == held.size and every id in 0..held.size { is_placed(held, tolerance, chosen, id) }
+}
+
+pub spec fn members_of(chosen: [Size], leader: Int) -> [Int] {
+  range_list(0, chosen.size).filter(id => chosen[id] == leader)
+}
+
+// Whether these are the groups of two or more, in order of their leaders, each lowest id first.
+pub spec fn lists_groups(chosen: [Size], groups: [List<Size>]) -> Bool {
+  groups == range_list(0, chosen.size)
+    .map(leader => members_of(chosen, leader))
+    .filter(group => group.size >= 2)
+}

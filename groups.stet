@@ -1,44 +1,191 @@
 // Sorts a library's patterns into groups, each of which is near its leader.
 
+import ./distance {
+  are_all_placed, are_comparable, are_within, is_best, is_placed, lists_groups, members_of,
+}
 import ./layout { Layout }
 import ./nearness { Versions }
-import ./palletprint { decode, read_accepted }
+import ./palletprint { Nearness, Pattern, decode, read_accepted }
 import ./record { header_of }
 
 type Leader { id: Size, layout: Layout }
 
 // Returns the id of each record's leader, which is its own if it leads.
 pub fn choose_leaders(records: [List<u8>], tolerance: Int) -> List<Size> {
+  proved require every bytes in records { decode(bytes) succeeds }
+
+  spec held = records.map(bytes => decode(bytes))
+
+  claim are_all_placed(held, tolerance, result)
+
   all_ids: List<Size> = List.filled_by(records.size, id => id)
   var chosen = copy all_ids
+  prove every i in 0..held.size {
+    every j in 0..held.size {
+      if are_comparable(held[i], held[j]) { header_of(records[i]) == header_of(records[j]) }
+    }
+  } by {
+    palletprint.comparable_records_share_header(records[i], records[j])
+  }
 
   // Only patterns with the same header can be near. Taking them together keeps their leaders in the
   // processor's cache.
-  for _, ids in all_ids.group_by(id => header_of(records[id])) {
+  by_header = all_ids.group_by(id => header_of(records[id]))
+  for header, ids in by_header {
+    invariant chosen.size == held.size
+    invariant every id in 0..held.size {
+      if _rest.has(header_of(records[id])) {
+        chosen[id] == id
+      } else {
+        is_placed(held, tolerance, chosen, id)
+      }
+    }
+
+    prove ids == all_ids.filter(id => header_of(records[id]) == header)
+    prove every id in 0..held.size { ids.has(id) == (header_of(records[id]) == header) }
+    prove every id in ids { id < held.size and chosen[id] == id }
+    prove every i in 0..ids.size {
+      every j in 0..i { ids[j] < ids[i] }
+    }
+
+    spec before = chosen
     if ids.size >= 2 { choose_among(records, ids, tolerance, edit chosen) }
+    prove every id in ids { is_placed(held, tolerance, chosen, id) }
+    prove every id in 0..held.size {
+      if not ids.has(id) and is_placed(held, tolerance, before, id) {
+        is_placed(held, tolerance, chosen, id)
+      }
+    } by {
+      distance.place_stays(held, tolerance, before, chosen, id)
+    }
   }
 
   chosen
 }
 
+// Does that for some of the records, which no other can be near.
 fn choose_among(records: [List<u8>], ids: [Size], tolerance: Int, edit chosen: List<Size>) {
+  proved require every bytes in records { decode(bytes) succeeds }
+
+  spec held = records.map(bytes => decode(bytes))
+
+  proved require chosen.size == held.size
+    and every id in ids { id < held.size and chosen[id] == id }
+  proved require every i in 0..ids.size {
+    every j in 0..i { ids[j] < ids[i] }
+  }
+
+  proved require every id in ids {
+    every other in 0..held.size {
+      if are_comparable(held[id], held[other]) { ids.has(other) }
+    }
+  }
+
+  claim chosen.size == held.size
+  claim every id in ids { is_placed(held, tolerance, chosen, id) }
+  claim every id in 0..held.size { ids.has(id) or chosen[id] == (old chosen)[id] }
+
   var leaders = List<Leader>()
-  for id in ids {
+  for index, id in ids {
+    invariant chosen.size == held.size
+    invariant every other in 0..held.size {
+      ids[..index].has(other) or chosen[other] == (old chosen)[other]
+    }
+
+    invariant every i in 0..index { is_placed(held, tolerance, chosen, ids[i]) }
+    invariant are_shown(held, leaders)
+    invariant every leader in leaders {
+      chosen[leader.id] == leader.id and ids[..index].has(leader.id)
+    }
+
+    invariant every i in 0..index {
+      if chosen[ids[i]] == ids[i] {
+        any leader in leaders { leader.id == ids[i] }
+      }
+    }
+
     (frame, stored) = read_accepted(records[id])
-    if nearest(Versions.new(frame, stored), leaders, tolerance) is some(leader) {
+    versions = Versions.new(frame, stored)
+    prove versions.are_of(held[id])
+    prove every leader in leaders { leader.id < id }
+    prove every other in 0..id {
+      if chosen[other] == other and are_comparable(held[id], held[other]) {
+        any leader in leaders { leader.id == other }
+      }
+    }
+
+    spec before = chosen
+    if nearest(versions, leaders, tolerance, proof_only(held), proof_only(id)) is some(leader) {
       chosen[id] = leader
+      prove is_placed(held, tolerance, chosen, id)
     } else {
-      leaders.push(Leader { id, layout: Layout.new(frame, stored, :unchanged) })
+      layout = Layout.new(frame, stored, :unchanged)
+      prove layout.shows(held[id], :unchanged)
+      leaders.push(Leader { id, layout })
+      prove is_placed(held, tolerance, chosen, id)
+    }
+
+    prove every i in 0..index { is_placed(held, tolerance, chosen, ids[i]) } by {
+      distance.place_stays(held, tolerance, before, chosen, ids[i])
     }
   }
 }
 
+// Whether the leaders are in order of id, and each has the layout of its pattern.
+spec fn are_shown(held: [Pattern], leaders: [Leader]) -> Bool {
+  every leader in leaders {
+    leader.id < held.size and leader.layout.shows(held[leader.id], :unchanged)
+  }
+    and every i in 0..leaders.size {
+      every j in 0..i { leaders[j].id < leaders[i].id }
+    }
+}
+
 // Returns the id of the nearest leader that's within the tolerance, or of the first if they tie.
-fn nearest(versions: Versions, leaders: [Leader], tolerance: Int) -> Size? {
+fn nearest(
+  versions: Versions,
+  leaders: [Leader],
+  tolerance: Int,
+  held: ProofOnly<List<Pattern>>,
+  id: ProofOnly<Size>,
+) -> Size? {
+  proved require id < held.size and versions.are_of(held[id]) and are_shown(held, leaders)
+
+  claim if result is some(winner) {
+    any leader in leaders { leader.id == winner } and any way: Nearness {
+      is_best(held[id], held[winner], way)
+        and way.distance <= tolerance
+        and every other in leaders {
+          not are_within(held[id], held[other.id], way.distance - Int(other.id >= winner))
+        }
+    }
+  } else {
+    every other in leaders { not are_within(held[id], held[other.id], tolerance) }
+  }
+
   var best: Size? = none, limit = tolerance
-  for leader in leaders {
+  spec var best_way = distance.exact(:unchanged)
+  for index, leader in leaders {
+    invariant if best is some(winner) {
+      any i in 0..index { leaders[i].id == winner }
+        and is_best(held[id], held[winner], best_way)
+        and limit == best_way.distance - 1
+        and limit < tolerance
+        and every i in 0..index {
+          not are_within(
+            held[id],
+            held[leaders[i].id],
+            best_way.distance - Int(leaders[i].id >= winner),
+          )
+        }
+    } else {
+      limit == tolerance
+        and every i in 0..index { not are_within(held[id], held[leaders[i].id], tolerance) }
+    }
+
     found = versions.nearness_to(leader.layout, limit) else continue
     best = leader.id
+    spec best_way = found
     limit = found.distance - 1
   }
 
@@ -47,8 +194,24 @@ fn nearest(versions: Versions, leaders: [Leader], tolerance: Int) -> Size? {
 
 // Lists the ids that have each leader, and leaves out the leaders that nobody joined.
 pub fn gather(chosen: [Size]) -> List<List<Size>> {
+  proved require every leader in chosen { leader < chosen.size }
+
+  claim lists_groups(chosen, result)
+
   var groups = List.filled(chosen.size, List<Size>())
-  for id, leader in chosen { groups[leader].push(id) }
+  for id, leader in chosen {
+    invariant groups.size == chosen.size
+    invariant every other in 0..chosen.size {
+      groups[other] == range_list(0, id).filter(each => chosen[each] == other)
+    }
+
+    groups[leader].push(id)
+  }
+
+  proof distance.small_groups_drop_out(
+    groups,
+    range_list(0, chosen.size).map(leader => members_of(chosen, leader)),
+  )
   groups.retain(group => group.size >= 2)
   groups
 }

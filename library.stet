@@ -181,6 +181,12 @@ pub fn Library.search(self, pattern: Pattern, tolerance: Int) -> List<Match> fai
 // lowest first, so it begins with its leader. In order of id, each pattern joins the nearest leader
 // so far that's within `tolerance`, or the lowest if they tie, or else becomes a leader.
 pub fn Library.group(self, tolerance: Int) -> List<List<Size>> {
+  spec held = @records.map(bytes => decode(bytes))
+
+  claim any chosen: List<Size> {
+    distance.are_all_placed(held, tolerance, chosen) and distance.lists_groups(chosen, result)
+  }
+
   groups.gather(groups.choose_leaders(@records, tolerance))
 }
 

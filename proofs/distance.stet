@@ -231,3 +231,26 @@ pub proof fn exact_ways_are_versions(a: Pattern, b: Pattern) {
     }
   }
 }
+
+// A pattern's place depends only on the choices up to its own, for patterns that could be near it.
+pub proof fn place_stays(held: [Pattern], tolerance: Int, before: [Size], after: [Size], id: Int) {
+  require 0 <= id < held.size, before.size == held.size, after.size == held.size
+  require is_placed(held, tolerance, before, id)
+  require every other in 0..id + 1 {
+    if are_comparable(held[id], held[other]) { before[other] == after[other] }
+  }
+
+  claim is_placed(held, tolerance, after, id)
+}
+
+pub proof fn small_groups_drop_out(groups: [List<Size>], members: [[Int]]) {
+  require groups == members
+
+  claim groups.filter(group => group.size >= 2) == members.filter(group => group.size >= 2)
+
+  decreases groups.size
+
+  if groups.size > 0 {
+    small_groups_drop_out(groups[..groups.size - 1], members[..groups.size - 1])
+  }
+}
