@@ -63,6 +63,11 @@ pub proof fn encoding_undoes_decoding(bytes: [u8]) {
   }
 }
 
+// There's only one best way, so each match that a search lists is just what `compare` gives.
+pub proof fn comparing_gives_the_best_way(a: Pattern, b: Pattern, way: Nearness) {
+  claim if is_legal(a) and is_legal(b) and distance.is_best(a, b, way) { compare(a, b) == way }
+}
+
 // Whether two patterns are near, and their distance, don't depend on which comes first.
 pub proof fn distance_ignores_order(a: Pattern, b: Pattern) {
   claim if is_legal(a) and is_legal(b) { compare(a, b)?.distance == compare(b, a)?.distance }
