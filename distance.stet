@@ -43,6 +43,7 @@ pub spec fn shorter_side(pattern: Pattern) -> Int {
   min(pattern.carton.length, pattern.carton.width)
 }
 
+// Whether they have the same pallet, carton and number of cartons.
 pub spec fn are_comparable(a: Pattern, b: Pattern) -> Bool {
   a.pallet == b.pallet
     and (a.carton == b.carton

@@ -51,6 +51,8 @@ pub fn choose_leaders(records: [List<u8>], tolerance: Int) -> List<Size> {
     spec before = chosen
     if ids.size >= 2 { choose_among(records, ids, tolerance, edit chosen) }
     prove every id in ids { is_placed(held, tolerance, chosen, id) }
+
+    // The other patterns can't be near these, so their places still hold.
     prove every id in 0..held.size {
       if not ids.has(id) and is_placed(held, tolerance, before, id) {
         is_placed(held, tolerance, chosen, id)
@@ -63,7 +65,7 @@ pub fn choose_leaders(records: [List<u8>], tolerance: Int) -> List<Size> {
   chosen
 }
 
-// Does that for some of the records, which no other can be near.
+// Chooses the leaders of the records that share one header. Each starts as its own leader.
 fn choose_among(records: [List<u8>], ids: [Size], tolerance: Int, edit chosen: List<Size>) {
   proved require every bytes in records { decode(bytes) succeeds }
 
@@ -87,13 +89,10 @@ fn choose_among(records: [List<u8>], ids: [Size], tolerance: Int, edit chosen: L
 
   var leaders = List<Leader>()
   for index, id in ids {
-    invariant chosen.size == held.size
     invariant every other in 0..held.size {
       ids[..index].has(other) or chosen[other] == (old chosen)[other]
     }
 
-    invariant every i in 0..index { is_placed(held, tolerance, chosen, ids[i]) }
-    invariant are_shown(held, leaders)
     invariant every leader in leaders {
       chosen[leader.id] == leader.id and ids[..index].has(leader.id)
     }
@@ -106,7 +105,6 @@ fn choose_among(records: [List<u8>], ids: [Size], tolerance: Int, edit chosen: L
 
     (frame, stored) = read_accepted(records[id])
     versions = Versions.new(frame, stored)
-    prove versions.are_of(held[id])
     prove every leader in leaders { leader.id < id }
     prove every other in 0..id {
       if chosen[other] == other and are_comparable(held[id], held[other]) {
@@ -114,19 +112,12 @@ fn choose_among(records: [List<u8>], ids: [Size], tolerance: Int, edit chosen: L
       }
     }
 
-    spec before = chosen
     if nearest(versions, leaders, tolerance, proof_only(held), proof_only(id)) is some(leader) {
       chosen[id] = leader
       prove is_placed(held, tolerance, chosen, id)
     } else {
       layout = Layout.new(frame, stored, :unchanged)
-      prove layout.shows(held[id], :unchanged)
       leaders.push(Leader { id, layout })
-      prove is_placed(held, tolerance, chosen, id)
-    }
-
-    prove every i in 0..index { is_placed(held, tolerance, chosen, ids[i]) } by {
-      distance.place_stays(held, tolerance, before, chosen, ids[i])
     }
   }
 }
@@ -186,6 +177,8 @@ fn nearest(
     found = versions.nearness_to(leader.layout, limit) else continue
     best = leader.id
     spec best_way = found
+
+    // A later leader has to be nearer.
     limit = found.distance - 1
   }
 
@@ -200,7 +193,6 @@ pub fn gather(chosen: [Size]) -> List<List<Size>> {
 
   var groups = List.filled(chosen.size, List<Size>())
   for id, leader in chosen {
-    invariant groups.size == chosen.size
     invariant every other in 0..chosen.size {
       groups[other] == range_list(0, id).filter(each => chosen[each] == other)
     }

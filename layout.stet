@@ -115,20 +115,17 @@ pub fn Layout.carton_near(self, x: i32, y: i32, reach: u16) -> Carton? {
 
     start = position(u16(band), left)
     at = @cartons.partition_point(carton => position(carton.band, carton.x) < start)
+
+    // If the carton is in this band, no other fits between the start and it.
     prove every i, carton in @cartons {
       if carton.is_near(x, y, reach) and carton.band == band { i == at }
     } by {
-      prove at <= i
       prove @cartons[at].band == band and left <= @cartons[at].x <= carton.x
-      prove -side < @cartons[at].y - carton.y < side
-      prove not distance.start_apart(@footprints()[i], @footprints()[at], side)
     }
 
     if @cartons.get(at) is some(carton) and carton.is_near(x, y, reach) {
       prove every i, other in @cartons {
         if other.is_near(x, y, reach) { i == at }
-      } by {
-        prove not distance.start_apart(@footprints()[i], @footprints()[at], side)
       }
 
       return carton

@@ -13,7 +13,7 @@ import ./distance {
   all_have_partners, are_within, is_best, is_better, is_close, is_short, reaches, slide_length,
 }
 import ./layout { Carton, Layout }
-import ./meaning { Footprint, all_moved, footprints, is_legal }
+import ./meaning { all_moved, footprints }
 import ./pattern { Nearness, Pattern, Slide, Symmetry }
 
 // A layer under each of the four symmetries, ready to be compared with many others.
@@ -78,6 +78,8 @@ pub fn Versions.nearness_to(self, target: Layout, tolerance: Int) -> Nearness? {
     }
 
     found = fit(@layouts[index], symmetry, target, limit) else continue
+
+    // The earlier symmetry wins a tie.
     if best is some(other) and rank(other) <= rank(found) { continue }
     best = found
   }
@@ -120,10 +122,6 @@ simd fn spread_between(from: [u16], to: [u16]) -> Spread {
   if from.is_empty() { return Spread { low: 0, high: 0 } }
   var low = i32(to[0]) - i32(from[0]), high = low
   for i in 0..from.size {
-    invariant -65_535 <= low <= high <= 65_535
-    invariant any j in 0..from.size { to[j] - from[j] == low }
-    invariant any j in 0..from.size { to[j] - from[j] == high }
-
     offset = i32(to[i]) - i32(from[i])
     low = min(low, offset)
     high = max(high, offset)
@@ -193,11 +191,8 @@ fn fit(version: Layout, symmetry: Symmetry, target: Layout, limit: u16) -> Nearn
   (rough_x, rough_y) = (along.low, across.low)
   for index, carton in version.cartons {
     invariant along.has(rough_x) and across.has(rough_y)
-    invariant along.error() <= limit and across.error() <= limit
-    invariant if version.cartons.is_empty() {
-      along == Spread { low: 0, high: 0 } and across == along
-    }
 
+    // The spreads take in each carton so far, and rule out no slide that would do.
     invariant every i in 0..index {
       any partner in target.cartons { is_spanned(version.cartons[i], partner, along, across) }
     }

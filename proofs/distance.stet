@@ -1,5 +1,5 @@
 // Cartons that don't overlap can't share a partner, so a pairing needs no more than that each
-// carton has one.
+// carton has one. From that follow the laws of distance, and some facts about groups.
 
 part of distance
 
@@ -82,25 +82,11 @@ pub proof fn partners_keep_counts(
     if first(last)
         and b.find_where(partner => is_close(last, partner, slide, error) and second(partner))
           is some(at) {
-      prove every carton in rest {
-        if first(carton) {
-          any partner in b.without(at) {
-            is_close(carton, partner, slide, error) and second(partner)
-          }
-        }
-      }
-
       partners_keep_counts(rest, b.without(at), slide, error, side, first, second)
     } else {
       partners_keep_counts(rest, b, slide, error, side, first, second)
     }
   }
-}
-
-proof fn legal_cartons_are_spaced(layer: Pattern, symmetry: Symmetry) {
-  require is_legal(layer)
-
-  claim are_spaced(all_moved(layer.pallet, footprints(layer), symmetry), shorter_side(layer))
 }
 
 // `reaches`, without saying that the partners differ.
@@ -114,7 +100,6 @@ pub proof fn reaching_needs_only_partners(a: Pattern, b: Pattern, way: Nearness)
       and 0 <= 4 * way.distance < shorter_side(a)
       and all_have_partners(moved, footprints(b), way.slide, way.distance))
 
-  legal_cartons_are_spaced(a, way.symmetry)
   if 0 <= 4 * way.distance < shorter_side(a) {
     partners_make_pairing(moved, footprints(b), way.slide, way.distance, shorter_side(a))
   }
@@ -152,19 +137,9 @@ pub proof fn ways_reverse(a: Pattern, b: Pattern, way: Nearness) {
   }
 
   moved_a = all_moved(a.pallet, footprints(a), way.symmetry)
-  moved_b = all_moved(b.pallet, footprints(b), way.symmetry)
   pairing_leaves_none(moved_a, footprints(b), way.slide, way.distance)
-  prove every j in 0..moved_b.size {
-    every i in 0..moved_a.size {
-      if is_close(moved_a[i], footprints(b)[j], way.slide, way.distance) {
-        is_close(moved_b[j], footprints(a)[i], slide, way.distance)
-      }
-    }
-  }
 
-  prove all_have_partners(moved_b, footprints(a), slide, way.distance)
   reaching_needs_only_partners(b, a, Nearness { ..way, slide })
-  prove reaches(b, a, Nearness { ..way, slide })
 }
 
 // Another version of `a` reaches `b` by first undoing its own symmetry.
@@ -179,20 +154,14 @@ pub proof fn versions_reach_as_far(a: Pattern, version: Pattern, b: Pattern, way
     }
   } by {
     both = meaning.combined(first, way.symmetry)
+
+    // That symmetry gives the same cartons as the way's own gives of `a`, in another order.
     meaning.moves_combine(a.pallet, footprints(version), footprints(a), first, way.symmetry)
-    reaching_needs_only_partners(a, b, way)
     reaching_needs_only_partners(version, b, Nearness { ..way, symmetry: both })
-    partners_ignore_order(
-      all_moved(a.pallet, footprints(version), both),
-      footprints(b),
-      all_moved(a.pallet, footprints(a), way.symmetry),
-      footprints(b),
-      way.slide,
-      way.distance,
-    )
   }
 }
 
+// The way that has no error and no slide.
 pub spec fn exact(symmetry: Symmetry) -> Nearness {
   Nearness { distance: 0, symmetry, slide: Slide { x: 0, y: 0 } }
 }
@@ -206,10 +175,7 @@ proof fn members_make_permutation(a: [Footprint], b: [Footprint], side: Int) {
 
   if a.last() is some(last) and b.find(last) is some(at) {
     rest = a[..a.size - 1]
-    prove every carton in rest { b.without(at).has(carton) }
     members_make_permutation(rest, b.without(at), side)
-    prove a == rest + [last]
-    prove is_permutation(b.without(at) + [last], b)
   }
 }
 
@@ -225,7 +191,6 @@ pub proof fn exact_ways_are_versions(a: Pattern, b: Pattern) {
   } by {
     moved = all_moved(a.pallet, footprints(a), symmetry)
     reaching_needs_only_partners(a, b, exact(symmetry))
-    legal_cartons_are_spaced(a, symmetry)
     if reaches(a, b, exact(symmetry)) {
       members_make_permutation(moved, footprints(b), shorter_side(a))
     }
@@ -243,6 +208,7 @@ pub proof fn place_stays(held: [Pattern], tolerance: Int, before: [Size], after:
   claim is_placed(held, tolerance, after, id)
 }
 
+// A proof's lists of ids have another type than the code's, but they're filtered alike.
 pub proof fn small_groups_drop_out(groups: [List<Size>], members: [[Int]]) {
   require groups == members
 

@@ -91,7 +91,6 @@ pub proof fn distance_ignores_version(a: Pattern, version: Pattern, b: Pattern) 
     if compare(a, b) is some(way) { distance.versions_reach_as_far(a, version, b, way) }
     if compare(version, b) is some(way) { distance.versions_reach_as_far(version, a, b, way) }
     distance_ignores_order(a, b)
-    distance_ignores_order(version, b)
   }
 }
 

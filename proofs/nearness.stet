@@ -19,10 +19,6 @@ proof fn carton_has_partner(version: Layout, target: Layout, way: Nearness, inde
   require fits(version, target, way), 0 <= index < version.cartons.size
 
   claim any partner in target.cartons { is_partner(version.cartons[index], partner, way) }
-
-  prove any j in 0..target.cartons.size {
-    is_close(version.footprints()[index], target.footprints()[j], way.slide, way.distance)
-  }
 }
 
 proof fn spanned_cartons_have_partners(
@@ -40,14 +36,6 @@ proof fn spanned_cartons_have_partners(
   }
 
   claim all_have_partners(version.footprints(), target.footprints(), slide, error)
-
-  prove every i, carton in version.cartons {
-    every j, partner in target.cartons {
-      if is_spanned(carton, partner, along, across) {
-        is_close(version.footprints()[i], target.footprints()[j], slide, error)
-      }
-    }
-  }
 }
 
 proof fn counts_place_a_rank(sorted: [u16], at: Int, bound: Int) {
@@ -56,11 +44,12 @@ proof fn counts_place_a_rank(sorted: [u16], at: Int, bound: Int) {
   claim (sorted[at] <= bound) == (sorted.count(n => n <= bound) > at)
   claim (sorted[at] >= bound) == (sorted.count(n => n >= bound) >= sorted.size - at)
 
-  prove sorted == sorted[..at] + [sorted[at]] + sorted[at + 1..]
   prove every n in sorted[..at] { n <= sorted[at] }
   prove every n in sorted[at + 1..] { n >= sorted[at] }
 }
 
+// The cartons up to the i-th least x have as many partners, so the target's i-th least can't be
+// past where those lie. The same goes for the cartons from there on.
 proof fn sorted_xs_are_close(version: Layout, target: Layout, way: Nearness) {
   require fits(version, target, way)
 
@@ -97,6 +86,7 @@ proof fn sorted_xs_are_close(version: Layout, target: Layout, way: Nearness) {
   }
 }
 
+// The same for y.
 proof fn sorted_ys_are_close(version: Layout, target: Layout, way: Nearness) {
   require fits(version, target, way)
 
@@ -153,7 +143,6 @@ proof fn fitting_is_reaching(
 
   moved = all_moved(a.pallet, footprints(a), way.symmetry)
   prove all_moved(b.pallet, footprints(b), :unchanged) == footprints(b)
-  prove distance.are_spaced(moved, version.frame.carton.width)
   distance.partners_ignore_order(
     version.footprints(),
     target.footprints(),

@@ -171,10 +171,4 @@ pub proof fn sizes_decide_header(a: [u8], b: [u8], frame: Frame, first: [Code], 
   require spells(a, frame, first), spells(b, frame, second), first.size == second.size
 
   claim header_of(a) == header_of(b)
-
-  little_endian_same(a[0..2], b[0..2])
-  little_endian_same(a[2..4], b[2..4])
-  little_endian_same(a[4..6], b[4..6])
-  little_endian_same(a[6..8], b[6..8])
-  little_endian_same(a[8..12], b[8..12])
 }
