@@ -107,12 +107,16 @@ In the canonical form, the carton's longer side is its length, and a square cart
 - A fingerprint is SipHash-2-4 of the record under the key, so equal records have equal fingerprints. A library starts with the key that it was given, and none of its methods changes that.
 - A library holds only records that decode, and none twice. Adding one keeps the others and their ids, and it's called a duplicate only if the very same bytes are there. `find` finds every pattern that's there and no other.
 - `with_fingerprint` lists exactly the ids whose records have that fingerprint, once each and lowest first.
+- `compare` gives an answer exactly when two legal patterns are near. Its symmetry and slide bring each carton within the distance of its own partner, and every other way has a greater distance or loses the tie as described above.
+- Whether two patterns are near, and their distance, don't depend on which comes first, or on how either is flipped, turned half around or listed. The distance is 0 with no slide exactly when `is_same` says so.
+- `search` lists exactly the ids that are near and within the tolerance, once each and in the order above, with what `compare` gives for each decoded record. It and `compare` refuse just the illegal patterns.
+- `group` returns exactly the groups that the rule above makes, in that order. Neither it nor `search` can change a library, since they only read it.
 - No input makes a call panic or run forever, short of running out of memory.
 
-The claims are in palletprint.stet, proofs/laws.stet, library.stet and fingerprints.stet. Their words are defined in meaning.stet, format.stet and damage.stet, which call none of the code that they judge.
+The claims are in palletprint.stet, proofs/laws.stet, library.stet and fingerprints.stet. Their words are defined in meaning.stet, distance.stet, format.stet and damage.stet, which call none of the code that they judge.
 
 ### Where the proofs stop
-- They take those three files as the truth, so they'd still pass if format.stet were changed along with the code. The saved records in tests/format.tests are there for that.
+- They take those four files as the truth, so they'd still pass if format.stet were changed along with the code. The saved records in tests/format.tests are there for that.
 - They assume the claims of Stet's own libraries, including what SipHash-2-4 is.
 - They don't say which cell is named if several are covered twice, or which reason a record gets if several are true.
 - They set no limit on time or memory.
@@ -120,10 +124,11 @@ The claims are in palletprint.stet, proofs/laws.stet, library.stet and fingerpri
 
 ## What's only tested
 - The words of each refusal.
+- That comparing a million cartons and grouping 100,000 patterns are quick. test/large_nearness.stet allows each a minute.
 - That a program which has a `Key` or a `Library` can't read, print, compare or serialize the key. test/key_stays_secret.sh expects the compiler to refuse each of those, and fails if the key's module offers a new call.
 - That no memory is set aside for a record's cartons if it's too short for its count, or is refused as `:too_many_cartons`.
 
-As a check on the claims themselves, the tests also compare the package with a slow model, with records and fingerprints that were worked out separately, and with the example in SipHash's paper.
+As a check on the claims themselves, the tests also compare the package with a slow model that tries every pairing, with records and fingerprints that were worked out separately, and with the example in SipHash's paper.
 
 ## What's checked at run time
 That a side is 1 to 65,535 is checked in your code, where it builds a `Rectangle`, and it panics there if not. So pass a size that came from outside through `Side.of(n)`, which returns none instead.
@@ -139,3 +144,15 @@ These times are from bench/main.stet, on one core, and vary by about a third fro
 | 65,534 cartons of 65,535 × 1, the slowest shape to check for overlaps | 270 KB | 0.29 s | 0.29 s | 0.1 ms |
 
 A call needs about 50 bytes of working memory for each carton. For `decode` that's up to about 25 times the record's size, plus 130 KB, so limit the size of the records that you take from outsiders.
+
+These are from bench/nearness.stet, on a machine that takes about twice as long for the table above. Each library has 100,000 patterns, 100 to a pallet and carton.
+
+| Job | Time |
+|-|-:|
+| Compare two layers of a million cartons | 0.6 s |
+| Compare two layers of 4.2 million | 1.6 s |
+| Group a library of 15-carton layers | 0.4 to 1 s |
+| Group a library of 99-carton layers | 2 to 5 s |
+| Search those libraries | 4 and 16 ms |
+
+Grouping compares each pattern with every earlier leader that has its pallet, carton and number of cartons. So its time grows with the square of how many patterns share those.
