@@ -6,7 +6,7 @@ import ./distance { are_within, is_best, is_listed_before }
 import ./groups
 import ./layout { Layout }
 import ./meaning { is_legal, is_true_of }
-import ./nearness { Versions, rank }
+import ./nearness { Versions, sort_matches }
 import ./palletprint {
   Damaged, Illegal, Key, Match, Pattern, decode, encode, legal_codes, read_accepted,
 }
@@ -172,8 +172,7 @@ pub fn Library.search(self, pattern: Pattern, tolerance: Int) -> List<Match> fai
     matches.push(Match { id, nearness: found })
   }
 
-  // The sort is stable, so ties stay in order of id.
-  matches.sort_by(each => rank(each.nearness))
+  sort_matches(edit matches)
   matches
 }
 

@@ -14,7 +14,7 @@ import ./distance {
 }
 import ./layout { Carton, Layout }
 import ./meaning { all_moved, footprints }
-import ./pattern { Nearness, Pattern, Slide, Symmetry }
+import ./pattern { Match, Nearness, Pattern, Slide, Symmetry }
 
 // A layer under each of the four symmetries, ready to be compared with many others.
 pub type Versions { layouts: [Layout; 4] }
@@ -88,10 +88,26 @@ pub fn Versions.nearness_to(self, target: Layout, tolerance: Int) -> Nearness? {
 }
 
 // Sorts the nearest first, and then the one with the shortest slide.
-pub fn rank(found: Nearness) -> (Int, i128) {
+fn rank(found: Nearness) -> (Int, i128) {
   claim result.0 == found.distance and result.1 == slide_length(found.slide)
 
   (found.distance, i128(found.slide.x).abs() + i128(found.slide.y).abs())
+}
+
+pub fn sort_matches(edit matches: List<Match>) {
+  proved require every i in 0..matches.size {
+    every j in 0..i { matches[j].id != matches[i].id }
+  }
+
+  claim is_permutation(matches, old matches)
+  claim every i in 0..matches.size {
+    every j in 0..i {
+      matches[j].id != matches[i].id and distance.is_listed_before(matches[j], matches[i])
+    }
+  }
+
+  matches.sort_by(each => (rank(each.nearness), each.id))
+  proof permutation_distinct(matches, old matches, each => each.id)
 }
 
 // How far a carton is from its partner, in x or in y.
