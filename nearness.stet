@@ -107,7 +107,6 @@ pub fn sort_matches(edit matches: List<Match>) {
   }
 
   matches.sort_by(each => (rank(each.nearness), each.id))
-  proof permutation_distinct(matches, old matches, each => each.id)
 }
 
 // How far a carton is from its partner, in x or in y.

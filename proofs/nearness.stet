@@ -44,6 +44,7 @@ proof fn counts_place_a_rank(sorted: [u16], at: Int, bound: Int) {
   claim (sorted[at] <= bound) == (sorted.count(n => n <= bound) > at)
   claim (sorted[at] >= bound) == (sorted.count(n => n >= bound) >= sorted.size - at)
 
+  // No earlier number is greater, and no later one is less.
   prove every n in sorted[..at] { n <= sorted[at] }
   prove every n in sorted[at + 1..] { n >= sorted[at] }
 }
