@@ -1,7 +1,7 @@
 # Notes
 
 ## Open questions
-None.
+1. Which margin gets the spare cell, when centering can't make two margins equal? The ticket doesn't say. Always rounding one way would give a layer and its flip different centered records, against rule 1, so the canonical order decides, as the last rule below says. Planners will save these records, so any other choice should be made soon.
 
 ## Rules that must always hold
 1. A pattern gives the same bytes, and so the same fingerprint, however it's flipped or turned half around, and in whatever order its cartons are listed.
@@ -17,6 +17,8 @@ None.
 11. Every match is true, and none is missed: its symmetry and slide bring each carton within the distance of its own partner, and nothing does better.
 12. Whether two patterns are near, and their distance, don't depend on which comes first, or on how either is flipped, turned half around or listed. The distance is 0 with no slide exactly when they're the same pattern.
 13. Nearness is only reported. It never merges patterns, or changes a record, fingerprint or id.
+14. A centered record is an ordinary record. It decodes to a layer at distance 0 from the one that was given, and no slide would make its margins more nearly equal.
+15. Where on its pallet a layer was drawn makes no difference to its centered record. Rules 1, 5 and 8 hold for centering too.
 
 ## Other rules
 - A quarter turn is another pattern, and isn't tried for nearness either. A 1200 × 800 pallet isn't an 800 × 1200 one, so sites have to agree on which side is its length.
@@ -33,3 +35,5 @@ None.
 - In grouping, each pattern in turn joins the nearest leader so far that's near it and within the tolerance, or the lowest if they tie, and otherwise becomes a leader. Only groups of two or more are listed.
 - A tolerance may be any Int. A negative one finds nothing, and none finds a pattern that isn't near.
 - If both patterns of a comparison are illegal, the refusal is about the first.
+- Centering refuses an illegal pattern just as encoding does, even if a slide would bring all its cartons onto the pallet. A layer with no cartons gives its usual record.
+- If several slides center a layer equally well, its centered record is the one whose canonical list of cartons comes first. So a layer whose margins already differ by just one cell may still be moved by one.
