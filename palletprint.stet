@@ -9,6 +9,7 @@ must terminate
 
 part proofs/form, proofs/laws
 
+import ./centering
 import ./codes { Code, Frame }
 import ./damage
 import ./distance
@@ -68,6 +69,16 @@ pub fn encode(layer: Pattern) -> List<u8> fails Illegal {
   }
 
   record.pack(Frame.of(layer), canonical_codes(layer))
+}
+
+// Returns the record of a layer that's been slid to the middle of its pallet. It's the same record
+// wherever the layer was drawn, and however it was flipped or turned half around.
+pub fn encode_centered(layer: Pattern) -> List<u8> fails Illegal {
+  claim succeeds == is_legal(layer)
+  claim if fails problem { is_true_of(problem, layer) }
+
+  frame = Frame.of(layer)
+  record.pack(frame, centering.center(frame, legal_codes(layer)))
 }
 
 // Returns the canonical pattern that a record holds. It accepts only bytes that `encode` could have

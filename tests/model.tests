@@ -206,3 +206,42 @@ pub fn group(held: [Pattern], tolerance: Int) -> List<List<Size>> {
 
   groups.filter(members => members.size >= 2)
 }
+
+pub fn slid(pattern: Pattern, x: Int, y: Int) -> Pattern {
+  placements = pattern.placements.map(each => Placement { ..each, x: each.x + x, y: each.y + y })
+  Pattern { ..pattern, placements }
+}
+
+// Returns how much the margins differ at the pallet's ends, and how much at its sides.
+pub fn unevenness(pattern: Pattern) -> (Int, Int) {
+  Pattern { pallet, placements, .. } = pattern
+  front = placements.map(each => each.x).min() else return (0, 0)
+  left = placements.map(each => each.y).min() else return (0, 0)
+  back =
+    placements.map(each => pallet.length - each.x - spans(pattern, each).0).min() else return (0, 0)
+  right =
+    placements.map(each => pallet.width - each.y - spans(pattern, each).1).min() else return (0, 0)
+  ((front - back).abs(), (left - right).abs())
+}
+
+// Returns the layer at every place on its pallet where it fits.
+pub fn every_drawing(pattern: Pattern) -> List<Pattern> {
+  first = pattern.placements.first() else return [pattern]
+  var drawings = List<Pattern>()
+  for x in 0..pattern.pallet.length {
+    for y in 0..pattern.pallet.width {
+      drawing = slid(pattern, x - first.x, y - first.y)
+      if drawing.placements.all(each => is_on_pallet(drawing, each)) { drawings.push(drawing) }
+    }
+  }
+
+  drawings
+}
+
+// Tries every slide. Of those that leave the most even margins, it takes the first canonical form.
+pub fn centered(pattern: Pattern) -> Pattern {
+  drawings = every_drawing(pattern)
+  least = drawings.map(unevenness).min() else panic("a legal layer fits where it is")
+  forms = drawings.filter(drawing => unevenness(drawing) == least).map(canonical)
+  forms.sorted_by(form => form.placements.map(reading_order))[0]
+}

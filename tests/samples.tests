@@ -70,7 +70,7 @@ pub fn everyday(take placements: List<Placement>) -> Pattern {
   Pattern { pallet: size(1200, 800), carton: size(380, 280), placements }
 }
 
-fn crosswise_grid(xs: [Int], ys: [Int]) -> Pattern {
+pub fn crosswise_grid(xs: [Int], ys: [Int]) -> Pattern {
   everyday(xs.flat_map(x => ys.map(y => across(x, y))))
 }
 
@@ -110,7 +110,7 @@ pub fn family(seed: u64, count: Int) -> List<Pattern> {
 // way.
 fn variation(take pattern: Pattern, edit rng: random.Rng) -> Pattern {
   (x, y) = (rng.below(9) - 4, rng.below(9) - 4)
-  slid = Pattern { ..pattern, placements: pattern.placements.map(each => shifted(each, x, y)) }
+  slid = model.slid(pattern, x, y)
   if model.is_legal(slid) { pattern = slid }
 
   reach = rng.below(6)
