@@ -1,6 +1,6 @@
 // Times each call on everyday layers, and on the largest and most awkward ones.
 
-import palletprint { Key, Pattern, decode, encode }
+import palletprint { Key, Pattern, decode, encode, encode_centered }
 import ./layers { grid }
 
 // Returns the mean time of a call. Each returns a number, so that its work can't be dropped.
@@ -20,6 +20,7 @@ fn report(name: Str, rounds: Int, pattern: Pattern) {
     "{name}: {pattern.placements.size.with_commas()} cartons, {record.size.with_commas()} bytes"
   )
   Console.print("  encode {time(rounds, () => u64(encode(pattern).size))}")
+  Console.print("  center {time(rounds, () => u64(encode_centered(pattern).size))}")
   Console.print("  decode {time(rounds, () => u64(decode(record).placements.size))}")
   Console.print("  fingerprint {time(rounds, () => key.fingerprint(record))}")
 }
