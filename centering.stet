@@ -5,38 +5,91 @@
 // the spare cell is cut off the pallet, and the canonical form is picked on what's left, where
 // every flip of the layer is exactly in the middle.
 
+part proofs/centering
+
 import ./codes { Code, Frame, x_of, x_step, y_of, y_step }
-import ./pattern { Rectangle }
-import ./symmetry
+import ./margins { Move, all_slid, are_one_layer, is_centered, is_outline, leads_to, outline }
+import ./meaning { Footprint, all_moved, none_overlap }
+import ./pattern { Rectangle, Symmetry }
+import ./symmetry { is_canonical, is_tidy }
+
+// How many cells lie between a layer and an edge of its pallet.
+type Margin = Int where 0 <= it <= 65_535
 
 // The margins at a pallet's two ends, or at its two sides. The near one is at 0.
-data Margins { near: Int, far: Int }
+data Margins { near: Margin, far: Margin }
 
 // The slide that evens them, and leaves any spare cell in the far one.
 fn Margins.slide(self) -> Int { (@near + @far) / 2 - @near }
 
 fn Margins.spare(self) -> Int { (@near + @far) % 2 }
 
+// Whether the layer is centered, and no other way to flip and center it comes before this one.
+pub spec fn is_first_centered(frame: Frame, codes: [Code]) -> Bool {
+  is_tidy(frame, codes)
+    and is_centered(frame.pallet, frame.footprints(codes))
+    and every other: List<Code> {
+      if is_tidy(frame, other)
+          and is_centered(frame.pallet, frame.footprints(other))
+          and are_one_layer(frame.pallet, frame.footprints(codes), frame.footprints(other)) {
+        not (other < codes)
+      }
+    }
+}
+
 // Returns the canonical codes of the layer, centered.
 pub fn center(frame: Frame, sorted: [Code]) -> List<Code> {
-  proved require symmetry.is_tidy(frame, sorted)
+  proved require is_tidy(frame, sorted) and none_overlap(frame.footprints(sorted))
 
-  if sorted.is_empty() { return [] }
+  claim is_first_centered(frame, result)
+  claim are_one_layer(frame.pallet, frame.footprints(sorted), frame.footprints(result))
+
+  if sorted.is_empty() {
+    proof meaning.reordering_is_version(
+      frame.pallet,
+      frame.footprints(sorted),
+      frame.footprints(sorted),
+    )
+    proof margins.versions_are_one_layer(
+      frame.pallet,
+      frame.footprints(sorted),
+      frame.footprints(sorted),
+    )
+    return []
+  }
+
   (ends, sides) = margins_of(frame, sorted)
-  slid = all_slid_by(sorted, ends.slide(), sides.slide())
   pallet = Rectangle {
     length: frame.pallet.length - ends.spare(),
     width: frame.pallet.width - sides.spare(),
   }
 
-  symmetry.least_image(Frame { ..frame, pallet }, slid)
+  trimmed = Frame { ..frame, pallet }
+  slid = slide_all(trimmed, sorted, ends.slide(), sides.slide())
+  proof slid_codes_are_tidy(frame, trimmed, sorted, ends.slide(), sides.slide(), slid)
+  least = symmetry.least_image(trimmed, slid)
+  proof margins.outline_slides(frame.footprints(sorted), ends.slide(), sides.slide())
+  proof trimming_keeps_the_layer(frame, trimmed, sorted, ends.slide(), sides.slide(), slid, least)
+  proof least_on_trimmed_is_first(frame, trimmed, least)
+  least
 }
 
 // Returns the margins at the pallet's ends, and those at its sides.
 fn margins_of(frame: Frame, codes: [Code]) -> (Margins, Margins) {
+  proved require frame.holds(codes) and codes.size > 0
+
+  claim outline(frame.footprints(codes)) == inside(frame.pallet, result.0, result.1)
+
   Rectangle { length, width } = frame.pallet
   var ends = Margins { near: length, far: length }, sides = Margins { near: width, far: width }
-  for code in codes {
+  for index, code in codes {
+    invariant inside(frame.pallet, ends, sides)
+      == if index == 0 {
+        Footprint { x_start: length, x_end: 0, y_start: width, y_end: 0 }
+      } else {
+        outline(frame.footprints(codes)[..index])
+      }
+
     ends.near = min(ends.near, x_of(code))
     ends.far = min(ends.far, length - x_of(code) - frame.x_span(code))
     sides.near = min(sides.near, y_of(code))
@@ -46,6 +99,21 @@ fn margins_of(frame: Frame, codes: [Code]) -> (Margins, Margins) {
   (ends, sides)
 }
 
-fn all_slid_by(codes: [Code], x: Int, y: Int) -> List<Code> {
-  codes.map(code => code + y * y_step + x * x_step)
+fn slide_all(frame: Frame, codes: [Code], x: Int, y: Int) -> List<Code> {
+  proved require every code in codes { frame.footprint(code).slid(x, y).is_inside(frame.pallet) }
+
+  claim result.size == codes.size
+    and every i in 0..codes.size { result[i] == codes[i] + y * y_step + x * x_step }
+
+  claim frame.footprints(result) == all_slid(frame.footprints(codes), x, y)
+
+  codes.map(code => slide_one(frame, code, x, y))
+}
+
+fn slide_one(frame: Frame, code: Code, x: Int, y: Int) -> Code {
+  proved require frame.footprint(code).slid(x, y).is_inside(frame.pallet)
+
+  claim frame.footprint(result) == frame.footprint(code).slid(x, y)
+
+  code + y * y_step + x * x_step
 }

@@ -3,6 +3,7 @@
 
 part proofs/distance
 
+import ./margins { Move, all_slid, are_one_layer, leads_to }
 import ./meaning { Footprint, all_moved, are_alike, footprints, is_legal }
 import ./pattern { Match, Nearness, Pattern, Slide, Symmetry }
 

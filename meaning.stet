@@ -81,6 +81,10 @@ pub spec fn Footprint.moved(self, pallet: Rectangle, symmetry: Symmetry) -> Foot
   }
 }
 
+pub spec fn Footprint.slid(self, x: Int, y: Int) -> Footprint {
+  Footprint { x_start: @x_start + x, x_end: @x_end + x, y_start: @y_start + y, y_end: @y_end + y }
+}
+
 pub spec fn all_moved(pallet: Rectangle, cartons: [Footprint], symmetry: Symmetry) -> [Footprint] {
   cartons.map(carton => carton.moved(pallet, symmetry))
 }

@@ -17,6 +17,7 @@ import ./fingerprints
 import ./format
 import ./layout { Layout }
 import ./library
+import ./margins
 import ./meaning { are_alike, are_versions, footprints, is_legal, is_true_of, none_overlap }
 import ./nearness { Versions }
 import ./overlap
@@ -76,9 +77,11 @@ pub fn encode(layer: Pattern) -> List<u8> fails Illegal {
 pub fn encode_centered(layer: Pattern) -> List<u8> fails Illegal {
   claim succeeds == is_legal(layer)
   claim if fails problem { is_true_of(problem, layer) }
+  claim if succeeds {
+    record.spells(result, Frame.of(layer), centered_codes(layer))
+  }
 
-  frame = Frame.of(layer)
-  record.pack(frame, centering.center(frame, legal_codes(layer)))
+  record.pack(Frame.of(layer), centered_codes(layer))
 }
 
 // Returns the canonical pattern that a record holds. It accepts only bytes that `encode` could have
@@ -144,6 +147,29 @@ fn canonical_codes(layer: Pattern) -> List<Code> fails Illegal {
     frame.footprints(least),
   )
   least
+}
+
+fn centered_codes(layer: Pattern) -> List<Code> fails Illegal {
+  spec frame = Frame.of(layer)
+
+  claim succeeds == is_legal(layer)
+  claim if fails problem { is_true_of(problem, layer) }
+  claim if succeeds {
+    centering.is_first_centered(frame, result)
+      and margins.are_one_layer(layer.pallet, footprints(layer), frame.footprints(result))
+  }
+
+  sorted = legal_codes(layer)
+  centered = centering.center(Frame.of(layer), sorted)
+  proof meaning.reordering_is_version(layer.pallet, footprints(layer), frame.footprints(sorted))
+  proof margins.versions_are_one_layer(layer.pallet, footprints(layer), frame.footprints(sorted))
+  proof margins.layers_chain(
+    layer.pallet,
+    footprints(layer),
+    frame.footprints(sorted),
+    frame.footprints(centered),
+  )
+  centered
 }
 
 // Returns the cartons' codes, sorted.

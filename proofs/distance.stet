@@ -197,6 +197,58 @@ pub proof fn exact_ways_are_versions(a: Pattern, b: Pattern) {
   }
 }
 
+proof fn errorless_way_is_move(a: Pattern, b: Pattern, way: Nearness) {
+  require is_legal(a), are_comparable(a, b), way.distance == 0
+
+  spec move = Move { symmetry: way.symmetry, x: way.slide.x, y: way.slide.y }
+
+  claim reaches(a, b, way) == leads_to(a.pallet, footprints(a), move, footprints(b))
+
+  moved = all_moved(a.pallet, footprints(a), way.symmetry)
+  slid = all_slid(moved, move.x, move.y)
+  reaching_needs_only_partners(a, b, way)
+  if reaches(a, b, way) {
+    prove every i in 0..slid.size { footprints(b).has(slid[i]) }
+    members_make_permutation(slid, footprints(b), shorter_side(a))
+  } else if is_permutation(slid, footprints(b)) {
+    prove every i in 0..slid.size { footprints(b).has(slid[i]) }
+  }
+}
+
+// Two patterns are at distance 0 exactly when a symmetry and a slide turn one into the other.
+pub proof fn no_distance_exactly_if_one_layer(a: Pattern, b: Pattern) {
+  require is_legal(a), is_legal(b)
+
+  claim are_within(a, b, 0)
+    == (are_comparable(a, b) and are_one_layer(a.pallet, footprints(a), footprints(b)))
+
+  prove every way: Nearness {
+    if reaches(a, b, way) and way.distance <= 0 {
+      are_one_layer(a.pallet, footprints(a), footprints(b))
+    }
+  } by {
+    errorless_way_is_move(a, b, way)
+  }
+
+  prove every move: Move {
+    if are_comparable(a, b) and leads_to(a.pallet, footprints(a), move, footprints(b)) {
+      are_within(a, b, 0)
+    }
+  } by {
+    if a.placements.is_empty() {
+      errorless_way_is_move(a, b, exact(:unchanged))
+    } else {
+      // Both layers are on the pallet, so the slide is short.
+      margins.outline_follows(a.pallet, footprints(a), move, footprints(b))
+      errorless_way_is_move(a, b, Nearness {
+        distance: 0,
+        symmetry: move.symmetry,
+        slide: Slide { x: move.x, y: move.y },
+      })
+    }
+  }
+}
+
 // A pattern's place depends only on the choices up to its own, for patterns that could be near it.
 pub proof fn place_stays(held: [Pattern], tolerance: Int, before: [Size], after: [Size], id: Int) {
   require 0 <= id < held.size, before.size == held.size, after.size == held.size

@@ -109,6 +109,36 @@ pub proof fn no_distance_or_slide_exactly_if_same(a: Pattern, b: Pattern) {
   }
 }
 
+proof fn centered_codes_read_back(layer: Pattern) {
+  require is_legal(layer)
+
+  claim decode(encode_centered(layer)) returns found
+    and found == codes.to_pattern(Frame.of(layer), centered_codes(layer))
+    and is_legal(found)
+
+  frame = Frame.of(layer)
+  centered = centered_codes(layer)
+  centering.first_centered_is_canonical(frame, centered)
+  margins.layers_stay_apart(layer.pallet, footprints(layer), frame.footprints(centered))
+  prove is_record_of(encode_centered(layer), frame, centered)
+}
+
+// A centered record decodes to a layer at distance 0 from the one that was given, and no slide
+// would make its margins more nearly equal.
+pub proof fn centering_only_evens_the_margins(layer: Pattern) {
+  claim if is_legal(layer) {
+    decode(encode_centered(layer)) returns found
+      and compare(layer, found) returns nearness
+      and nearness?.distance == 0
+      and margins.is_centered(found.pallet, footprints(found))
+  }
+
+  if is_legal(layer) {
+    centered_codes_read_back(layer)
+    distance.no_distance_exactly_if_one_layer(layer, decode(encode_centered(layer)))
+  }
+}
+
 // So searching and grouping lose nothing by skipping the records that have another header.
 internal proof fn comparable_records_share_header(a: [u8], b: [u8]) {
   require decode(a) succeeds, decode(b) succeeds

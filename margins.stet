@@ -1,0 +1,61 @@
+// What centering means, in the words that the package's claims use. It knows nothing of codes, and
+// calls none of the code that it judges.
+
+part proofs/margins
+
+import ./meaning { Footprint, all_moved }
+import ./pattern { Rectangle, Slide, Symmetry }
+
+pub spec fn all_slid(cartons: [Footprint], x: Int, y: Int) -> [Footprint] {
+  cartons.map(carton => carton.slid(x, y))
+}
+
+// Whether this is the smallest rectangle that holds all the cartons.
+pub spec fn is_outline(box: Footprint, cartons: [Footprint]) -> Bool {
+  every carton in cartons {
+    box.x_start <= carton.x_start
+      and carton.x_end <= box.x_end
+      and box.y_start <= carton.y_start
+      and carton.y_end <= box.y_end
+  }
+    and any carton in cartons { carton.x_start == box.x_start }
+    and any carton in cartons { carton.x_end == box.x_end }
+    and any carton in cartons { carton.y_start == box.y_start }
+    and any carton in cartons { carton.y_end == box.y_end }
+}
+
+// The margins are what lies between this and the pallet's edges.
+pub spec fn outline(cartons: [Footprint]) -> Footprint {
+  claim cartons.size == 0 or is_outline(result, cartons)
+
+  last = cartons.last() else return Footprint { x_start: 0, x_end: 0, y_start: 0, y_end: 0 }
+  if cartons.size == 1 { return last }
+  rest = outline(cartons[..cartons.size - 1])
+  Footprint {
+    x_start: min(rest.x_start, last.x_start),
+    x_end: max(rest.x_end, last.x_end),
+    y_start: min(rest.y_start, last.y_start),
+    y_end: max(rest.y_end, last.y_end),
+  }
+}
+
+spec fn difference(a: Int, b: Int) -> Int { max(a - b, b - a) }
+
+// How much the margins at the pallet's two ends differ.
+pub spec fn ends_differ_by(pallet: Rectangle, cartons: [Footprint]) -> Int {
+  difference(outline(cartons).x_start, pallet.length - outline(cartons).x_end)
+}
+
+// The same for its two sides.
+pub spec fn sides_differ_by(pallet: Rectangle, cartons: [Footprint]) -> Int {
+  difference(outline(cartons).y_start, pallet.width - outline(cartons).y_end)
+}
+
+// Whether no slide would make either pair of margins more nearly equal.
+pub spec fn is_centered(pallet: Rectangle, cartons: [Footprint]) -> Bool {
+  every slide: Slide {
+    ends_differ_by(pallet, cartons) <= ends_differ_by(pallet, all_slid(cartons, slide.x, slide.y))
+      and sides_differ_by(pallet, cartons)
+        <= sides_differ_by(pallet, all_slid(cartons, slide.x, slide.y))
+  }
+}
