@@ -139,6 +139,85 @@ pub proof fn centering_only_evens_the_margins(layer: Pattern) {
   }
 }
 
+// Where a layer was drawn makes no difference to its centered record, and nor does how it's flipped
+// or listed. No other layer has that record.
+pub proof fn same_centered_bytes_exactly_if_no_distance(a: Pattern, b: Pattern) {
+  claim if is_legal(a) and is_legal(b) {
+    (encode_centered(a) == encode_centered(b)) == (compare(a, b)?.distance == 0)
+  }
+
+  if is_legal(a) and is_legal(b) {
+    frame = Frame.of(a)
+    (first_a, first_b) = (centered_codes(a), centered_codes(b))
+    (cartons_a, cartons_b) = (frame.footprints(first_a), Frame.of(b).footprints(first_b))
+    distance.no_distance_exactly_if_one_layer(a, b)
+    prove (compare(a, b)?.distance == 0) == distance.are_within(a, b, 0)
+    if distance.are_within(a, b, 0) {
+      // Each is a way to center the other, and neither comes before the other.
+      margins.layers_swap(a.pallet, footprints(a), cartons_a)
+      margins.layers_chain(a.pallet, cartons_a, footprints(a), footprints(b))
+      margins.layers_chain(a.pallet, cartons_a, footprints(b), cartons_b)
+      margins.layers_swap(a.pallet, cartons_a, cartons_b)
+      prove first_a == first_b
+      record.one_record_per_layer(encode_centered(a), encode_centered(b), frame, first_a)
+    } else if encode_centered(a) == encode_centered(b) {
+      record.one_layer_per_record(encode_centered(a), frame, first_a, Frame.of(b), first_b)
+      margins.layers_swap(a.pallet, footprints(b), cartons_b)
+      margins.layers_chain(a.pallet, footprints(a), cartons_a, footprints(b))
+    }
+  }
+}
+
+// Of all the ways to center a layer, its record holds the one that's listed first. So a change to
+// the code can't give a spare cell to another margin.
+pub proof fn centering_takes_the_first_way(layer: Pattern, other: Pattern) {
+  claim if is_legal(layer)
+      and is_legal(other)
+      and distance.are_within(layer, other, 0)
+      and margins.is_centered(other.pallet, footprints(other))
+      and format.is_tidy(other) {
+    not format.is_listed_before(other.placements, decode(encode_centered(layer)).placements)
+  }
+
+  if is_legal(layer)
+      and is_legal(other)
+      and distance.are_within(layer, other, 0)
+      and format.is_tidy(other) {
+    frame = Frame.of(layer)
+    first = centered_codes(layer)
+    centered_codes_read_back(layer)
+    distance.no_distance_exactly_if_one_layer(layer, other)
+    margins.layers_swap(layer.pallet, footprints(layer), frame.footprints(first))
+    margins.layers_chain(
+      layer.pallet,
+      frame.footprints(first),
+      footprints(layer),
+      footprints(other),
+    )
+    tidy_pattern_has_codes(other)
+    others = codes.from_pattern(other)
+    codes.count_is_limited(frame, others)
+    prove symmetry.is_tidy(frame, others)
+    if format.is_listed_before(other.placements, codes.to_pattern(frame, first).placements) {
+      codes_keep_order(frame, others, first)
+    }
+  }
+}
+
+// Centering refuses a pattern just as encoding does.
+pub proof fn centering_refuses_as_encoding_does(layer: Pattern) {
+  claim if encode(layer) fails problem { encode_centered(layer) fails same and same == problem }
+}
+
+// A layer with no cartons gives its usual record.
+pub proof fn centering_leaves_an_empty_layer(layer: Pattern) {
+  claim if layer.placements.is_empty() { encode_centered(layer) == encode(layer) }
+
+  if layer.placements.is_empty() {
+    record.one_record_per_layer(encode_centered(layer), encode(layer), Frame.of(layer), [])
+  }
+}
+
 // So searching and grouping lose nothing by skipping the records that have another header.
 internal proof fn comparable_records_share_header(a: [u8], b: [u8]) {
   require decode(a) succeeds, decode(b) succeeds
