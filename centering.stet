@@ -44,19 +44,7 @@ pub fn center(frame: Frame, sorted: [Code]) -> List<Code> {
   claim is_first_centered(frame, result)
   claim are_one_layer(frame.pallet, frame.footprints(sorted), frame.footprints(result))
 
-  if sorted.is_empty() {
-    proof meaning.reordering_is_version(
-      frame.pallet,
-      frame.footprints(sorted),
-      frame.footprints(sorted),
-    )
-    proof margins.versions_are_one_layer(
-      frame.pallet,
-      frame.footprints(sorted),
-      frame.footprints(sorted),
-    )
-    return []
-  }
+  if sorted.is_empty() { return [] }
 
   (ends, sides) = margins_of(frame, sorted)
   pallet = Rectangle {

@@ -41,10 +41,6 @@ proof fn slid_codes_are_tidy(
   claim is_tidy(trimmed, slid) and none_overlap(trimmed.footprints(slid))
   claim trimmed.footprints(slid) == all_slid(frame.footprints(sorted), x, y)
 
-  prove trimmed.footprints(sorted) == frame.footprints(sorted)
-  prove trimmed.holds(slid)
-  prove none_overlap(trimmed.footprints(slid))
-
   codes.count_is_limited(trimmed, slid)
 }
 
@@ -122,14 +118,13 @@ proof fn no_centered_version_is_earlier(
   )
   prove -1 <= x <= 0 and -1 <= y <= 0
   prove outline(theirs).slid(x, y) == outline(ours)
-  prove outline(ours).is_inside(trimmed.pallet)
-  prove every i in 0..other.size { theirs[i].slid(x, y).is_inside(trimmed.pallet) }
   back = slide_all(trimmed, other, x, y)
   slid_codes_are_tidy(frame, trimmed, other, x, y, back)
   moved = all_slid(all_moved(frame.pallet, ours, move.symmetry), move.x, move.y)
   permutation_map(moved, theirs, carton => carton.slid(x, y))
   prove all_slid(moved, x, y) == all_moved(trimmed.pallet, ours, move.symmetry)
-  prove symmetry.is_version(trimmed, least, back)
+
+  // So it doesn't come before the least of those, and `other` doesn't come before it.
   prove not (back < least)
   if x == 0 and y == 0 { prove back == other } else { prove back[0] < other[0] }
 }
@@ -143,7 +138,6 @@ proof fn least_on_trimmed_is_first(frame: Frame, trimmed: Frame, least: [Code]) 
   claim is_first_centered(frame, least)
 
   cartons = frame.footprints(least)
-  prove trimmed.footprints(least) == cartons
   codes.count_is_limited(frame, least)
   margins.centered_is_within_one(frame.pallet, cartons)
   prove every other: List<Code> {

@@ -208,10 +208,7 @@ proof fn errorless_way_is_move(a: Pattern, b: Pattern, way: Nearness) {
   slid = all_slid(moved, move.x, move.y)
   reaching_needs_only_partners(a, b, way)
   if reaches(a, b, way) {
-    prove every i in 0..slid.size { footprints(b).has(slid[i]) }
     members_make_permutation(slid, footprints(b), shorter_side(a))
-  } else if is_permutation(slid, footprints(b)) {
-    prove every i in 0..slid.size { footprints(b).has(slid[i]) }
   }
 }
 

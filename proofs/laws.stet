@@ -159,6 +159,8 @@ pub proof fn same_centered_bytes_exactly_if_no_distance(a: Pattern, b: Pattern) 
       margins.layers_chain(a.pallet, cartons_a, footprints(b), cartons_b)
       margins.layers_swap(a.pallet, cartons_a, cartons_b)
       prove first_a == first_b
+
+      // And the format leaves no choice in how to write them.
       record.one_record_per_layer(encode_centered(a), encode_centered(b), frame, first_a)
     } else if encode_centered(a) == encode_centered(b) {
       record.one_layer_per_record(encode_centered(a), frame, first_a, Frame.of(b), first_b)
@@ -196,7 +198,6 @@ pub proof fn centering_takes_the_first_way(layer: Pattern, other: Pattern) {
     )
     tidy_pattern_has_codes(other)
     others = codes.from_pattern(other)
-    codes.count_is_limited(frame, others)
     prove symmetry.is_tidy(frame, others)
     if format.is_listed_before(other.placements, codes.to_pattern(frame, first).placements) {
       codes_keep_order(frame, others, first)
@@ -212,10 +213,6 @@ pub proof fn centering_refuses_as_encoding_does(layer: Pattern) {
 // A layer with no cartons gives its usual record.
 pub proof fn centering_leaves_an_empty_layer(layer: Pattern) {
   claim if layer.placements.is_empty() { encode_centered(layer) == encode(layer) }
-
-  if layer.placements.is_empty() {
-    record.one_record_per_layer(encode_centered(layer), encode(layer), Frame.of(layer), [])
-  }
 }
 
 // So searching and grouping lose nothing by skipping the records that have another header.

@@ -14,18 +14,10 @@ pub spec fn are_one_layer(pallet: Rectangle, a: [Footprint], b: [Footprint]) -> 
   any move: Move { leads_to(pallet, a, move, b) }
 }
 
-pub proof fn one_outline(cartons: [Footprint], box: Footprint) {
-  require is_outline(box, cartons)
-
-  claim outline(cartons) == box
-}
-
 pub proof fn outline_slides(cartons: [Footprint], x: Int, y: Int) {
   require cartons.size > 0
 
   claim outline(all_slid(cartons, x, y)) == outline(cartons).slid(x, y)
-
-  one_outline(all_slid(cartons, x, y), outline(cartons).slid(x, y))
 }
 
 proof fn outline_flips(pallet: Rectangle, cartons: [Footprint], symmetry: Symmetry) {
@@ -33,22 +25,13 @@ proof fn outline_flips(pallet: Rectangle, cartons: [Footprint], symmetry: Symmet
 
   claim outline(all_moved(pallet, cartons, symmetry)) == outline(cartons).moved(pallet, symmetry)
 
-  prove is_outline(
-    outline(cartons).moved(pallet, symmetry),
-    all_moved(pallet, cartons, symmetry),
-  ) by {
-    cases symmetry
-  }
-
-  one_outline(all_moved(pallet, cartons, symmetry), outline(cartons).moved(pallet, symmetry))
+  prove is_outline(outline(cartons).moved(pallet, symmetry), all_moved(pallet, cartons, symmetry))
 }
 
 proof fn outline_ignores_order(a: [Footprint], b: [Footprint]) {
   require a.size > 0, is_permutation(a, b)
 
   claim outline(a) == outline(b)
-
-  one_outline(b, outline(a))
 }
 
 pub proof fn outline_follows(pallet: Rectangle, a: [Footprint], move: Move, b: [Footprint]) {
@@ -158,8 +141,6 @@ pub proof fn versions_are_one_layer(pallet: Rectangle, a: [Footprint], b: [Footp
     if is_permutation(all_moved(pallet, a, symmetry), b) {
       leads_to(pallet, a, Move { symmetry, x: 0, y: 0 }, b)
     }
-  } by {
-    prove all_slid(all_moved(pallet, a, symmetry), 0, 0) == all_moved(pallet, a, symmetry)
   }
 }
 
@@ -167,8 +148,6 @@ pub proof fn layers_stay_apart(pallet: Rectangle, a: [Footprint], b: [Footprint]
   require are_one_layer(pallet, a, b), meaning.none_overlap(a)
 
   claim meaning.none_overlap(b)
-
-  prove every move: Move { meaning.none_overlap(after(pallet, a, move)) }
 }
 
 pub proof fn versions_stay_centered(pallet: Rectangle, a: [Footprint], b: [Footprint]) {
@@ -178,7 +157,6 @@ pub proof fn versions_stay_centered(pallet: Rectangle, a: [Footprint], b: [Footp
 
   if a.size > 0 {
     centered_is_within_one(pallet, a)
-    centered_is_within_one(pallet, b)
     prove every symmetry: Symmetry {
       if is_permutation(all_moved(pallet, a, symmetry), b) {
         outline(b) == outline(a).moved(pallet, symmetry)
