@@ -1,5 +1,5 @@
 # palletprint
-A Stet package for the layer patterns of a rectangular pallet. It packs a pattern into a compact record that's the same however the pattern is flipped or turned half around, and fingerprints records with a secret key, so that a library can index them and merge duplicates. It also finds the patterns that are nearly the same.
+A Stet package for the layer patterns of a rectangular pallet. It packs a pattern into a compact record that's the same however the pattern is flipped or turned half around, and fingerprints records with a secret key, so that a library can index them and merge duplicates. It also finds the patterns that are nearly the same, and centers a layer on its pallet.
 
 Add it to your program with `stet add PATH/TO/THIS/FOLDER warehouse/palletprint`.
 
@@ -52,6 +52,12 @@ fn main() {
   _ = library.add(loose)
   Console.print("{library.search(loose, 2).map(found => found.id)}")  // [1, 0]
   Console.print("{library.group(2)}")  // [[0, 1]]
+
+  // The record of the first layer, slid to the middle of its pallet.
+  centered = palletprint.encode_centered(pattern)
+  first = palletprint.decode(centered).placements[0]
+  Console.print("{first.x} {first.y}")  // 250 200
+  Console.print("{library.add_record(centered) == :added(2)}")  // true
 }
 ```
 
@@ -63,6 +69,7 @@ Sizes and positions are in cells, whose size you choose. A side is 1 to 65,535 c
 | Call | What it does |
 |-|-|
 | `encode(pattern)` | Returns the record. It fails with `:off_pallet(index)` or `:overlap(cell)`, as does every call that takes a pattern. |
+| `encode_centered(pattern)` | Returns the record of that layer, slid to the middle of its pallet. |
 | `decode(bytes)` | Returns the canonical pattern. It fails with `:truncated`, `:trailing_bytes`, `:bad_sides`, `:too_many_cartons`, `:unused_bits_set`, `:illegal(why)` or `:not_canonical`. |
 | `is_same(a, b)` | Says whether two patterns are the same up to symmetry. |
 | `compare(a, b)` | Returns a `Nearness`, which has a `distance` and the `symmetry` and `slide` that reach it, or none if the patterns aren't near. |
@@ -84,6 +91,13 @@ Two patterns can be near only if they have the same pallet, carton and number of
 - **Grouping.** In order of id, each pattern joins the nearest leader so far that's near it and within the tolerance, or the lowest if they tie. If there's none, it becomes a leader. Groups are listed in order of their leaders. Two members of a group needn't be within the tolerance of each other.
 
 A tolerance is in cells, and may be any Int. A negative one finds nothing, and a huge one finds all that's near. Nearness is only reported, so near patterns keep their own records, fingerprints and ids.
+
+## Centering
+`encode_centered` slides all of a layer's cartons together, until the margins at the pallet's two ends are as nearly equal as they can be, and so are those at its two sides. A *margin* is the distance from an edge of the pallet to the nearest carton. The result is an ordinary record, which you can decode, fingerprint or pass to `add_record`. No other call centers anything, so to look a centered record up, pass its decoded pattern to `find`.
+
+If a layer leaves an odd number of cells free, one margin gets the spare cell, and more than one slide is as good. The record is then that of the slide whose canonical list of cartons, described below, comes first. So it's the same wherever the layer was drawn and however it was flipped, and a layer whose margins already differ by just one cell may still be moved by one.
+
+An illegal pattern is refused just as `encode` refuses it, even if a slide would bring all its cartons onto the pallet. A layer with no cartons gives its usual record.
 
 ## The record
 | Size | Field |
@@ -111,12 +125,15 @@ In the canonical form, the carton's longer side is its length, and a square cart
 - Whether two patterns are near, and their distance, don't depend on which comes first, or on how either is flipped, turned half around or listed. The distance is 0 with no slide exactly when `is_same` says so.
 - `search` lists exactly the ids that are near and within the tolerance, once each and in the order above, with what `compare` gives for each decoded record. It and `compare` refuse just the illegal patterns.
 - `group` returns exactly the groups that the rule above makes, in that order. Neither it nor `search` can change a library, since they only read it.
+- A centered record decodes to a layer at distance 0 from the one that was given, and no slide would make either pair of its margins more nearly equal. Of all such layers, it's the one that comes first in the canonical order.
+- Two legal patterns have the same centered record exactly when they're at distance 0. So it makes no difference where a layer was drawn, or how it's flipped, turned half around or listed.
+- `encode_centered` refuses just what `encode` does, for the same reason, and gives a layer with no cartons its usual record.
 - No input makes a call panic or run forever, short of running out of memory.
 
-The claims are in palletprint.stet, proofs/laws.stet, library.stet and fingerprints.stet. Their words are defined in meaning.stet, distance.stet, format.stet and damage.stet, which call none of the code that they judge.
+The claims are in palletprint.stet, proofs/laws.stet, library.stet and fingerprints.stet. Their words are defined in meaning.stet, distance.stet, margins.stet, format.stet and damage.stet, which call none of the code that they judge.
 
 ### Where the proofs stop
-- They take those four files as the truth, so they'd still pass if format.stet were changed along with the code. The saved records in tests/format.tests are there for that.
+- They take those five files as the truth, so they'd still pass if format.stet were changed along with the code. The saved records in tests/format.tests are there for that.
 - They assume the claims of Stet's own libraries, including what SipHash-2-4 is.
 - They don't say which cell is named if several are covered twice, or which reason a record gets if several are true.
 - They set no limit on time or memory.
@@ -128,7 +145,7 @@ The claims are in palletprint.stet, proofs/laws.stet, library.stet and fingerpri
 - That a program which has a `Key` or a `Library` can't read, print, compare or serialize the key. test/key_stays_secret.sh expects the compiler to refuse each of those, and fails if the key's module offers a new call.
 - That no memory is set aside for a record's cartons if it's too short for its count, or is refused as `:too_many_cartons`.
 
-As a check on the claims themselves, the tests also compare the package with a slow model that tries every pairing, with records and fingerprints that were worked out separately, and with the example in SipHash's paper.
+As a check on the claims themselves, the tests also compare the package with a slow model that tries every pairing and every slide, with records and fingerprints that were worked out separately, and with the example in SipHash's paper.
 
 ## What's checked at run time
 That a side is 1 to 65,535 is checked in your code, where it builds a `Rectangle`, and it panics there if not. So pass a size that came from outside through `Side.of(n)`, which returns none instead.
@@ -142,6 +159,8 @@ These times are from bench/main.stet, on one core, and vary by about a third fro
 | 99 cartons on 1200 × 800 | 285 B | 3.9 µs | 3.0 µs | 0.14 µs |
 | 4.2 million cartons on the largest pallet | 17 MB | 0.18 s | 0.12 s | 7 ms |
 | 65,534 cartons of 65,535 × 1, the slowest shape to check for overlaps | 270 KB | 0.29 s | 0.29 s | 0.1 ms |
+
+Centering a layer takes up to a third longer than encoding it, and 8 more bytes of memory for each carton.
 
 A call needs about 50 bytes of working memory for each carton. For `decode` that's up to about 25 times the record's size, plus 130 KB, so limit the size of the records that you take from outsiders.
 
