@@ -112,29 +112,43 @@ Numbers are little-endian, and bits are packed lowest first. x has just enough b
 In the canonical form, the carton's longer side is its length, and a square carton is lengthwise. Cartons are sorted by y, then x, then lengthwise first. Of the four versions' lists, the canonical one is the one that would come first in a dictionary.
 
 ## What's proved
-- A pattern is refused exactly when a carton leaves the pallet or two cartons overlap. The refusal names the first carton that leaves it, or if none does, a cell that two cartons cover.
-- Two patterns give the same bytes exactly when they have the same pallet and carton sizes, and one of the four symmetries turns one's cartons into the other's, in any order. `is_same` gives that answer too.
-- A record holds the canonical form that's described above, in exactly those fields and widths, and its unused bits are zero. So a change to the code can't give a pattern other bytes.
+**Every call**
+- No input makes a call panic or run forever, short of running out of memory. But building a `Rectangle` with a side that's out of range does panic, as "What's checked at run time" explains.
+- A pattern is refused exactly when a carton leaves the pallet or two cartons overlap. Any other pattern is *legal*. The refusal names the first carton that leaves the pallet, or if none does, a cell that two cartons cover.
+
+**Records**
+- Two legal patterns give the same bytes exactly when they have the same pallet and carton sizes, and one of the four symmetries turns one's cartons into the other's, in any order. `is_same` gives that answer too.
+- A record holds the canonical form, laid out exactly as "The record" says, and its unused bits are zero.
 - Decoding a pattern's record gives its canonical form, which is that pattern up to symmetry.
 - Encoding a decoded record gives the same bytes. So `decode` refuses everything that `encode` can't write, including any record with unused bits set or a field out of range.
-- The reason for refusing a record is true of its bytes.
-- A fingerprint is SipHash-2-4 of the record under the key, so equal records have equal fingerprints. A library starts with the key that it was given, and none of its methods changes that.
-- A library holds only records that decode, and none twice. Adding one keeps the others and their ids, and it's called a duplicate only if the very same bytes are there. `find` finds every pattern that's there and no other.
+- When `decode` refuses a record, the reason that it gives is true.
+
+**Fingerprints and libraries**
+- A fingerprint is SipHash-2-4 of the record under the key, so equal records have equal fingerprints.
+- A library keeps the key that it was given.
+- A library holds only records that decode, and none twice. Adding a record keeps the others and their ids. It's called a duplicate only if the very same bytes are already there.
+- `find` returns a pattern's id if the library has it, and none if not.
 - `with_fingerprint` lists exactly the ids whose records have that fingerprint, once each and lowest first.
-- `compare` gives an answer exactly when two legal patterns are near. Its symmetry and slide bring each carton within the distance of its own partner, and every other way has a greater distance or loses the tie as described above.
-- Whether two patterns are near, and their distance, don't depend on which comes first, or on how either is flipped, turned half around or listed. The distance is 0 with no slide exactly when `is_same` says so.
-- `search` lists exactly the ids that are near and within the tolerance, once each and in the order above, with what `compare` gives for each decoded record. It and `compare` refuse just the illegal patterns.
-- `group` returns exactly the groups that the rule above makes, in that order. Neither it nor `search` can change a library, since they only read it.
-- A centered record decodes to a layer at distance 0 from the one that was given, and no slide would make either pair of its margins more nearly equal. Of all such layers, it's the one that comes first in the canonical order.
+
+**Nearness**
+- For two legal patterns, `compare` returns a `Nearness` exactly when they're near. Its symmetry and slide bring each carton within the distance of its own partner. No other symmetry and slide do better, and ties are broken as "Nearness" says.
+- Whether two patterns are near, and their distance, don't depend on which comes first, or on how either is flipped, turned half around or listed.
+- The distance is 0 with no slide exactly when `is_same` says that the patterns are the same.
+- `search` lists exactly the ids that are near and within the tolerance, once each and in the order that "Nearness" gives. Each comes with what `compare` gives for your pattern and that id's decoded record.
+- `group` returns exactly the groups that "Nearness" describes, in that order.
+- Searching and grouping never change a library.
+
+**Centering**
+- A centered record decodes to a layer at distance 0 from the one that was given, and no slide would make either pair of its margins more nearly equal. If several layers fit that, it's the one that comes first in the canonical order.
 - Two legal patterns have the same centered record exactly when they're at distance 0. So it makes no difference where a layer was drawn, or how it's flipped, turned half around or listed.
 - `encode_centered` refuses just what `encode` does, for the same reason, and gives a layer with no cartons its usual record.
-- No input makes a call panic or run forever, short of running out of memory.
 
-The claims are in palletprint.stet, proofs/laws.stet, library.stet and fingerprints.stet. Their words are defined in meaning.stet, distance.stet, margins.stet, format.stet and damage.stet, which call none of the code that they judge.
+The claims are in palletprint.stet, proofs/laws.stet, library.stet and fingerprints.stet. The terms that they use are defined in meaning.stet, distance.stet, margins.stet, format.stet and damage.stet, which call none of the code that they judge.
 
 ### Where the proofs stop
-- They take those five files as the truth, so they'd still pass if format.stet were changed along with the code. The saved records in tests/format.tests are there for that.
+- They take the definitions in those five files as the truth. So a change to the code alone can't give a pattern other bytes, but a matching change to format.stet could. The saved records in tests/format.tests are there to catch that.
 - They assume the claims of Stet's own libraries, including what SipHash-2-4 is.
+- They don't say that a damaged record is refused. If the damage makes it another pattern's record, it decodes as that pattern.
 - They don't say which cell is named if several are covered twice, or which reason a record gets if several are true.
 - They set no limit on time or memory.
 - That an outsider can't build collisions isn't proved. It rests on SipHash, and on your keeping the key secret. Someone who has the key can find a collision in about a minute.
