@@ -19,3 +19,28 @@ README.md or NOTES.md names each of these gaps, so they aren't counted as bugs. 
 
 ### Also noticed
 README.md says that a call needs about 50 bytes of working memory for each carton. On 4 million cartons, `encode` took about 40 and `encode_centered` 50, but `compare` took 70, and adding the layer and then searching for it took 95.
+
+## 2027-01-07, of commit c80cebb
+**No bug found.** The code hasn't changed since the review above, so this one looked where that didn't.
+
+### What was tried
+Again, all of it was from another project.
+- **Layers of up to 260 cartons,** where the last review's model stopped at five. They were grids and tight packings with both orientations, which were flipped, slid, shuffled and nudged to either side of the limit of nearness. Each library was searched and grouped at the distances that it held, and at one less. About 368,000 calls all agreed with a new model in Python, which has its own SipHash.
+- **Five kinds of build:** development, plain, `--min`, `--no-avx512` and a release. Each gave those same answers.
+- **Saved records.** The first finished version, commit c8cef86, gives the same records, fingerprints and ids as today's on those layers.
+- **A record of more than 2^32 bits.** 135 million cartons make 557 MB, and read back exactly. Each way took 14 s.
+- **A library of a million patterns,** merged into itself, loaded under another key, and copied and then changed. Searching and grouping it, with all of them tied, took 9 s together.
+- **Eight tasks adding the same 20,000 patterns** to one shared library, each starting at a different one. All got the same ids.
+- **Going around the public calls,** by importing a private module, calling an internal function, taking a `Key` apart, adding a method or a trait to it, or rebuilding a `Library` with other records. The compiler refuses each.
+
+### For the owner to decide
+The four gaps above are still open. This one is new.
+
+5. **Grouping can take half a minute within the ticket's limits, if layers differ only in which cartons are turned.** Take 100 patterns on each of 1,000 pallets, from 1200 × 1000 to 2199 × 1000. Each has 99 cartons of 100 × 95, in 11 columns and 9 rows that are 105 cells apart, and three of them are crosswise. The groups took this long in a release:
+
+   | The crosswise cartons are | `group(0)` | `group(5)` | `group(1000)` |
+   |-|-:|-:|-:|
+   | Anywhere | 5 s | 10 s | 14 s |
+   | In the last two rows | 13 s | 24 s | 32 s |
+
+   The ticket on nearness asked for "seconds at most" on 100,000 everyday patterns. README.md gives 2 to 5 s for 99 cartons, and its own benchmark did take that here. It isn't counted as a bug, since it's under a minute and such a library is hardly everyday: 108 cartons of 130 × 65, laid in pairs that are turned at random, took 3 s. Is that quick enough, and should README.md give the slower figure too?
