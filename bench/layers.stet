@@ -38,7 +38,7 @@ pub fn million(x: Int, y: Int) -> Pattern {
 // tolerance of `jitter` most are leaders, and it takes that one carton to tell, under every
 // symmetry.
 pub fn crowded_library(columns: Int, rows: Int, jitter: Int) -> Library {
-  var library = Library.new(Key.of(Random.bytes(16)) else panic("16 bytes make a key"))
+  var library = library_of([])
   var rng = random.new(1)
   (x_pitch, y_pitch) = (1200 / columns, 800 / rows)
   carton = Rectangle { length: x_pitch - 25, width: y_pitch - 25 }
@@ -59,4 +59,75 @@ pub fn crowded_library(columns: Int, rows: Int, jitter: Int) -> Library {
   }
 
   library
+}
+
+// Adds the patterns to a new library.
+pub fn library_of(patterns: [Pattern]) -> Library {
+  var library = Library.new(Key.of(Random.bytes(16)) else panic("16 bytes make a key"))
+  for pattern in patterns {
+    _ = library.add(pattern) catch problem { panic("{problem}") }
+  }
+
+  library
+}
+
+// 99 cartons of 100 × 95 on 1200 × 1000, in rows of 11. Those with these numbers are crosswise.
+pub fn turned_layer(crosswise: [Int]) -> Pattern {
+  Pattern {
+    pallet: Rectangle { length: 1200, width: 1000 },
+    carton: Rectangle { length: 100, width: 95 },
+    placements: List.filled_by(99, k => Placement {
+      x: 105 * (k % 11),
+      y: 105 * (k / 11),
+      orientation: if crosswise.has(k) { :crosswise } else { :lengthwise },
+    }),
+  }
+}
+
+// The first 100 choices of three cartons from the 22 that start with `first`, in dictionary order.
+pub fn triples_from(first: Int) -> List<List<Int>> {
+  var choices = List<List<Int>>()
+  for a in first..first + 22 {
+    for b in a + 1..first + 22 {
+      for c in b + 1..first + 22 { choices.push([a, b, c]) }
+    }
+  }
+
+  choices.truncate(100)
+  choices
+}
+
+// Adds all the layers on their own pallet, and then on one that's a cell longer, and so on.
+pub fn on_pallets(layers: [Pattern], pallets: Int) -> Library {
+  var library = library_of([])
+  for extra in 0..pallets {
+    for layer in layers {
+      pallet = Rectangle { ..layer.pallet, length: layer.pallet.length + extra }
+      _ = library.add(Pattern { ..copy layer, pallet }) catch problem { panic("{problem}") }
+    }
+  }
+
+  library
+}
+
+// Layers of 15 cartons of 200 × 230 on 1200 × 800, each up to 30 cells off a grid in x and in y.
+pub fn crowd(count: Int) -> List<Pattern> {
+  var draw = 1, layers = List<Pattern>()
+  for _ in 0..count {
+    var placements = List<Placement>()
+    for k in 0..15 {
+      draw = draw * 48_271 % 2_147_483_647
+      x = 235 * (k % 5) + draw % 31
+      draw = draw * 48_271 % 2_147_483_647
+      placements.push(Placement { x, y: 265 * (k / 5) + draw % 31, orientation: :lengthwise })
+    }
+
+    layers.push(Pattern {
+      pallet: Rectangle { length: 1200, width: 800 },
+      carton: Rectangle { length: 200, width: 230 },
+      placements,
+    })
+  }
+
+  layers
 }
