@@ -3,12 +3,10 @@
 import ./distance {
   are_all_placed, are_comparable, are_within, is_best, is_placed, lists_groups, members_of,
 }
-import ./layout { Layout }
-import ./nearness { Versions }
-import ./palletprint { Nearness, Pattern, decode, read_accepted }
+import ./leaders { Leader, Leaders }
+import ./nearness { Versions, fit, limit_for }
+import ./palletprint { Nearness, Pattern, Symmetry, decode, read_accepted }
 import ./record { header_of }
-
-type Leader { id: Size, layout: Layout }
 
 // Returns the id of each record's leader, which is its own if it leads.
 pub fn choose_leaders(records: [List<u8>], tolerance: Int) -> List<Size> {
@@ -87,28 +85,29 @@ fn choose_among(records: [List<u8>], ids: [Size], tolerance: Int, edit chosen: L
   claim every id in ids { is_placed(held, tolerance, chosen, id) }
   claim every id in 0..held.size { ids.has(id) or chosen[id] == (old chosen)[id] }
 
-  var leaders = List<Leader>()
+  var leaders = Leaders.new()
   for index, id in ids {
     invariant every other in 0..held.size {
       ids[..index].has(other) or chosen[other] == (old chosen)[other]
     }
 
-    invariant every leader in leaders {
+    invariant every leader in leaders.all {
       chosen[leader.id] == leader.id and ids[..index].has(leader.id)
     }
 
     invariant every i in 0..index {
       if chosen[ids[i]] == ids[i] {
-        any leader in leaders { leader.id == ids[i] }
+        any leader in leaders.all { leader.id == ids[i] }
       }
     }
 
     (frame, stored) = read_accepted(records[id])
+    limit = limit_for(frame, tolerance) else continue
     versions = Versions.new(frame, stored)
-    prove every leader in leaders { leader.id < id }
+    prove every leader in leaders.all { leader.id < id }
     prove every other in 0..id {
       if chosen[other] == other and are_comparable(held[id], held[other]) {
-        any leader in leaders { leader.id == other }
+        any leader in leaders.all { leader.id == other }
       }
     }
 
@@ -116,70 +115,52 @@ fn choose_among(records: [List<u8>], ids: [Size], tolerance: Int, edit chosen: L
       chosen[id] = leader
       prove is_placed(held, tolerance, chosen, id)
     } else {
-      layout = Layout.new(frame, stored, :unchanged)
-      leaders.push(Leader { id, layout })
+      leaders.add(Leader { id, layout: versions.layouts[Int(Symmetry.unchanged)] }, limit)
     }
   }
 }
 
-// Whether the leaders are in order of id, and each has the layout of its pattern.
+// Whether each leader has the layout of its pattern.
 spec fn are_shown(held: [Pattern], leaders: [Leader]) -> Bool {
   every leader in leaders {
     leader.id < held.size and leader.layout.shows(held[leader.id], :unchanged)
   }
-    and every i in 0..leaders.size {
-      every j in 0..i { leaders[j].id < leaders[i].id }
-    }
 }
 
-// Returns the id of the nearest leader that's within the tolerance, or of the first if they tie.
+// Returns the id of the nearest leader that's within the tolerance, or of the lowest if they tie.
 fn nearest(
   versions: Versions,
-  leaders: [Leader],
+  leaders: Leaders,
   tolerance: Int,
   held: ProofOnly<List<Pattern>>,
   id: ProofOnly<Size>,
 ) -> Size? {
-  proved require id < held.size and versions.are_of(held[id]) and are_shown(held, leaders)
+  proved require id < held.size and versions.are_of(held[id]) and are_shown(held, leaders.all)
 
   claim if result is some(winner) {
-    any leader in leaders { leader.id == winner } and any way: Nearness {
+    any leader in leaders.all { leader.id == winner } and any way: Nearness {
       is_best(held[id], held[winner], way)
         and way.distance <= tolerance
-        and every other in leaders {
+        and every other in leaders.all {
           not are_within(held[id], held[other.id], way.distance - Int(other.id >= winner))
         }
     }
   } else {
-    every other in leaders { not are_within(held[id], held[other.id], tolerance) }
+    every other in leaders.all { not are_within(held[id], held[other.id], tolerance) }
   }
 
-  var best: Size? = none, limit = tolerance
-  spec var best_way = distance.exact(:unchanged)
-  for index, leader in leaders {
-    invariant if best is some(winner) {
-      any i in 0..index { leaders[i].id == winner }
-        and is_best(held[id], held[winner], best_way)
-        and limit == best_way.distance - 1
-        and limit < tolerance
-        and every i in 0..index {
-          not are_within(
-            held[id],
-            held[leaders[i].id],
-            best_way.distance - Int(leaders[i].id >= winner),
-          )
-        }
-    } else {
-      limit == tolerance
-        and every i in 0..index { not are_within(held[id], held[leaders[i].id], tolerance) }
+  var best: Size? = none, least = tolerance
+  for symmetry in Symmetry.all {
+    version = versions.layouts[Int(symmetry)]
+    for index in leaders.candidates(version, try limit_for(version.frame, least)) {
+      leader = leaders.all[index]
+
+      // Only a lower leader wins a tie.
+      is_later = best is some(winner) and leader.id >= winner
+      limit = limit_for(leader.layout.frame, least - Int(is_later)) else continue
+      found = fit(version, symmetry, leader.layout, limit) else continue
+      (best, least) = (leader.id, found.distance)
     }
-
-    found = versions.nearness_to(leader.layout, limit) else continue
-    best = leader.id
-    spec best_way = found
-
-    // A later leader has to be nearer.
-    limit = found.distance - 1
   }
 
   best

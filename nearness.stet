@@ -17,7 +17,7 @@ import ./meaning { all_moved, footprints }
 import ./pattern { Match, Nearness, Pattern, Slide, Symmetry }
 
 // A layer under each of the four symmetries, ready to be compared with many others.
-pub type Versions { layouts: [Layout; 4] }
+pub type Versions { pub readonly layouts: [Layout; 4] }
 
 pub spec fn Versions.are_of(self, layer: Pattern) -> Bool {
   every symmetry: Symmetry { @layouts[Int(symmetry)].shows(layer, symmetry) }
@@ -40,6 +40,12 @@ pub fn Versions.new(frame: Frame, codes: [Code]) -> Versions {
   }
 }
 
+// Returns the greatest distance that's both near and within the tolerance. A negative tolerance
+// leaves none.
+pub fn limit_for(frame: Frame, tolerance: Int) -> u16? {
+  u16.of(min(tolerance, (frame.carton.width - 1) / 4))
+}
+
 // Returns the best way to bring this layer onto the target, if they're near and within the
 // tolerance.
 pub fn Versions.nearness_to(self, target: Layout, tolerance: Int) -> Nearness? {
@@ -58,8 +64,7 @@ pub fn Versions.nearness_to(self, target: Layout, tolerance: Int) -> Nearness? {
     }
   }
 
-  // A negative tolerance finds nothing.
-  limit = u16.of(min(tolerance, (target.frame.carton.width - 1) / 4)) else return none
+  limit = try limit_for(target.frame, tolerance)
   var best: Nearness? = none
   for index, symmetry in Symmetry.all {
     invariant if best is some(way) {
@@ -157,14 +162,14 @@ fn Spread.shortest_slide(self, error: Offset) -> Int { max(@high - error, min(@l
 
 // Whether the slide brings each of a version's cartons within a near distance of one of the
 // target's.
-spec fn fits(version: Layout, target: Layout, way: Nearness) -> Bool {
+pub spec fn fits(version: Layout, target: Layout, way: Nearness) -> Bool {
   version.frame == target.frame
     and 0 <= 4 * way.distance < target.frame.carton.width
     and all_have_partners(version.footprints(), target.footprints(), way.slide, way.distance)
 }
 
 // Returns the best slide of one version onto the target, unless its error is over the limit.
-fn fit(version: Layout, symmetry: Symmetry, target: Layout, limit: u16) -> Nearness? {
+pub fn fit(version: Layout, symmetry: Symmetry, target: Layout, limit: u16) -> Nearness? {
   proved require 4 * limit < target.frame.carton.width
 
   claim if result is some(found) {

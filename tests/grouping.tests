@@ -1,7 +1,8 @@
 import palletprint { Library, Pattern, decode }
 import ./model
 import ./samples {
-  along, centered, corner, everyday, far, gapped, key_from, library_of, pair, size, two_families,
+  along, centered, corner, everyday, family, far, gapped, key_from, library_of, pair, size,
+  two_families,
 }
 
 fn pairs(xs: [Int]) -> Library { library_of(xs.map(pair)) }
@@ -56,5 +57,24 @@ test "grouping matches the model" (seeds: (u64, u64)) {
   held = library.records.map(record => decode(record))
   for tolerance in [0, 1, 2, 99] {
     expect library.group(tolerance) == model.group(held, tolerance)
+  }
+}
+
+// Groups a library by its searches, which try every pattern and have no tree of leaders.
+fn group_by_searching(library: Library, tolerance: Int) -> List<List<Size>> {
+  var groups = Map<Size, List<Size>>()
+  for id, record in library.records {
+    leaders = library.search(decode(record), tolerance).filter(each => groups.has(each.id))
+    leader = leaders.min_by(each => (each.nearness.distance, each.id))?.id else id
+    groups.get_or_insert(leader, []).push(id)
+  }
+
+  groups.values().filter(members => members.size >= 2)
+}
+
+test "no near leader is missed when there are many" (seed: u64) {
+  library = library_of(family(seed, 40))
+  for tolerance in [0, 1, 2, 99] {
+    expect library.group(tolerance) == group_by_searching(library, tolerance)
   }
 }

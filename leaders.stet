@@ -1,0 +1,164 @@
+// Keeps leaders in a tree, so that grouping compares a layer with only the few that could be near.
+//
+// Measure each layer's cartons from its least x and its least y. If two layers are at distance d,
+// that puts each carton within 2d of its partner. Now take any point as a landmark, and call the
+// distance from there to a layer's nearest carton its gap. The two layers' gaps differ by at most
+// 2d. Each fork of the tree sorts leaders by their gaps from one landmark, which is put where two
+// of them differ most.
+
+part proofs/leaders
+
+import ./layout { Carton, Layout }
+import ./nearness { fits }
+import ./pattern { Nearness }
+
+pub data Leader { id: Size, layout: Layout }
+
+// The least x and the least y at which a layer's cartons start.
+data Corner { x: u16, y: u16 }
+
+// Where a carton starts, measured from its layer's corner.
+data Point { x: Coordinate, y: Coordinate }
+type Coordinate = i32 where -(1 << 19) < it < 1 << 19
+
+// A crosswise carton's point is this much further along, so it's nowhere near a lengthwise one's.
+const crosswise_offset = 1 << 18
+
+const max_gap = 1 << 20
+type Gap = i32 where 0 <= it <= max_gap
+
+// A place in `Leaders.all`, or in `Leaders.forks`.
+type Target = leader(Size) | fork(Size)
+
+// The leaders that a branch leads to have gaps from `low` to `high`.
+data Branch { low: i32, high: i32, target: Target }
+data Fork { landmark: Point, branches: List<Branch> }
+
+// The first fork is the root.
+pub type Leaders { pub readonly all: List<Leader>, forks: List<Fork> }
+  claim is_tree(@forks, @all.size)
+  claim every index, leader in @all { is_filed(@forks, index, leader.layout) }
+
+pub fn Leaders.new() -> Leaders {
+  claim result.all.is_empty()
+
+  Leaders { all: [], forks: [Fork { landmark: Point { x: 0, y: 0 }, branches: [] }] }
+}
+
+// Returns the places in `all` of the leaders that a version might fit within the limit, in no
+// particular order.
+pub fn Leaders.candidates(self, version: Layout, limit: u16) -> List<Size> {
+  claim every index in result { index < @all.size }
+  claim every index, leader in @all {
+    every way: Nearness {
+      if fits(version, leader.layout, way) and way.distance <= limit { result.has(index) }
+    }
+  }
+
+  points = points_of(version)
+  var found = List<Size>(), reached: List<Size> = [0], done = 0
+  while done < reached.size {
+    fork = @forks[reached[done]]
+    own = gap(points, fork.landmark)
+    for branch in fork.branches {
+      if not branch.takes(own, 2 * Int(limit)) { continue }
+      match branch.target {
+        :leader(index) => found.push(index)
+        :fork(next) => reached.push(next)
+      }
+    }
+
+    done += 1
+  }
+
+  found
+}
+
+// The tree is shaped to suit `limit`, but `candidates` is right for any.
+pub fn Leaders.add(edit self, take leader: Leader, limit: u16) {
+  claim identical(@all, old @all + [old leader])
+
+  points = points_of(leader.layout)
+  var at: Size = 0
+  while @forks[at].branch_for(points) is some(way)
+      and @forks[at].branches[way].target is :fork(next) {
+    at = next
+  }
+
+  added = Target.leader(@all.size)
+  if @forks[at].branch_for(points) is some(way)
+      and @forks[at].branches[way].target is :leader(other)
+      and landmark_between(leader.layout, @all[other].layout, limit) is some(landmark) {
+    ours = Branch.around(gap(points, landmark), limit, added)
+    theirs = Branch.around(gap(points_of(@all[other].layout), landmark), limit, :leader(other))
+    @forks[at].branches[way].target = :fork(@forks.size)
+    @forks.push(Fork { landmark, branches: [ours, theirs] })
+  } else {
+    @forks[at].branches.push(Branch.around(gap(points, @forks[at].landmark), limit, added))
+  }
+
+  @all.push(leader)
+}
+
+fn Fork.branch_for(self, points: [Point]) -> Size? {
+  own = gap(points, @landmark)
+  @branches.find_where(branch => branch.takes(own, 0))
+}
+
+// Narrower branches would rule out a few more leaders, but there would be more to follow.
+fn Branch.around(middle: Gap, limit: u16, target: Target) -> Branch {
+  Branch { low: middle - limit / 2, high: middle + limit / 2, target }
+}
+
+fn Branch.takes(self, own: Gap, slack: Int) -> Bool { @low - slack <= own <= @high + slack }
+
+// Returns a carton of `a` that's far from any of `b`, or none if they're too alike to be worth a
+// fork. A poor choice only costs time.
+fn landmark_between(a: Layout, b: Layout, limit: u16) -> Point? {
+  (from, to) = (corner(a), corner(b))
+  reach = u16((b.frame.carton.width - 1) / 2)
+  var best: Point? = none, most = 4 * Int(limit)
+  for index, carton in a.cartons {
+    point = point_of(carton, from)
+
+    // A partner is mostly at the same place in its list, which saves looking for it.
+    var apart = between(point, point_of(try b.cartons.get(index), to))
+    if apart > reach {
+      (x, y) = (i32(carton.x) - from.x + to.x, i32(carton.y) - from.y + to.y)
+      apart = between(point, point_of(b.carton_near(x, y, reach) else return point, to))
+    }
+
+    if apart > most { (best, most) = (point, Int(apart)) }
+  }
+
+  best
+}
+
+fn corner(layout: Layout) -> Corner {
+  Corner { x: layout.xs.first() else 0, y: layout.ys.first() else 0 }
+}
+
+fn point_of(carton: Carton, from: Corner) -> Point {
+  offset: i32 = if carton.is_crosswise { crosswise_offset } else { 0 }
+  Point { x: i32(carton.x) - from.x + offset, y: i32(carton.y) - from.y }
+}
+
+fn points_of(layout: Layout) -> List<Point> {
+  from = corner(layout)
+  layout.cartons.map(carton => point_of(carton, from))
+}
+
+inline fn between(a: Point, b: Point) -> Gap {
+  max(max(a.x - b.x, b.x - a.x), max(a.y - b.y, b.y - a.y))
+}
+
+// The distance from the landmark to the nearest point. It has no early exit, so that it's
+// vectorized.
+simd fn gap(points: [Point], landmark: Point) -> Gap {
+  claim every point in points { result <= between(point, landmark) }
+  claim result == max_gap or any point in points { result == between(point, landmark) }
+
+  var least: Gap = max_gap
+  for point in points { least = min(least, between(point, landmark)) }
+  least
+}
