@@ -1,10 +1,12 @@
 // Sorts a library's patterns into groups, each of which is near its leader.
 
+part proofs/groups
+
 import ./distance {
-  are_all_placed, are_comparable, are_within, is_best, is_placed, lists_groups, members_of,
+  are_all_placed, are_comparable, are_within, is_best, is_placed, lists_groups, members_of, reaches,
 }
 import ./leaders { Leader, Leaders }
-import ./nearness { Versions, fit, limit_for }
+import ./nearness { Versions, fit, fits, limit_for }
 import ./palletprint { Nearness, Pattern, Symmetry, decode, read_accepted }
 import ./record { header_of }
 
@@ -102,7 +104,7 @@ fn choose_among(records: [List<u8>], ids: [Size], tolerance: Int, edit chosen: L
     }
 
     (frame, stored) = read_accepted(records[id])
-    limit = limit_for(frame, tolerance) else continue
+    limit = limit_for(frame, tolerance) else return
     versions = Versions.new(frame, stored)
     prove every leader in leaders.all { leader.id < id }
     prove every other in 0..id {
@@ -150,9 +152,28 @@ fn nearest(
   }
 
   var best: Size? = none, least = tolerance
-  for symmetry in Symmetry.all {
+  for turn, symmetry in Symmetry.all {
+    invariant is_within(versions, leaders.all, tolerance, best, least)
+    invariant every leader in leaders.all {
+      every earlier in 0..turn {
+        cannot_win(versions, Symmetry.all[earlier], leader, best, least)
+      }
+    }
+
     version = versions.layouts[Int(symmetry)]
-    for index in leaders.candidates(version, try limit_for(version.frame, least)) {
+    candidates = leaders.candidates(version, try limit_for(version.frame, least))
+    for at, index in candidates {
+      invariant is_within(versions, leaders.all, tolerance, best, least)
+      invariant every leader in leaders.all {
+        every earlier in 0..turn {
+          cannot_win(versions, Symmetry.all[earlier], leader, best, least)
+        }
+      }
+
+      invariant every other, leader in leaders.all {
+        candidates[at..].has(other) or cannot_win(versions, symmetry, leader, best, least)
+      }
+
       leader = leaders.all[index]
 
       // Only a lower leader wins a tie.
@@ -162,6 +183,8 @@ fn nearest(
       (best, least) = (leader.id, found.distance)
     }
   }
+
+  proof winner_has_best_way(versions, leaders.all, tolerance, held, id, best, least)
 
   best
 }

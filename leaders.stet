@@ -57,11 +57,36 @@ pub fn Leaders.candidates(self, version: Layout, limit: u16) -> List<Size> {
 
   points = points_of(version)
   var found = List<Size>(), reached: List<Size> = [0], done = 0
+  slack = 2 * Int(limit)
+
+  // The forks are reached a level at a time, and none is before its depth in `forks`.
+  spec var depth = 0, level_end = 1
   while done < reached.size {
+    invariant 0 <= done <= level_end <= reached.size and reached[0] == 0 and depth >= 0
+    invariant done < level_end or done == reached.size
+    invariant every index in found { index < @all.size }
+    invariant every at in reached { at < @forks.size }
+    invariant every i in done..reached.size { reached[i] >= depth + Int(i >= level_end) }
+    invariant every i in 0..done {
+      @forks[reached[i]].is_followed(version, slack, reached, found)
+    }
+
+    decreases (@forks.size - depth, level_end - done)
+
     fork = @forks[reached[done]]
     own = gap(points, fork.landmark)
-    for branch in fork.branches {
-      if not branch.takes(own, 2 * Int(limit)) { continue }
+    spec (reached_before, found_before) = (reached, found)
+    for way, branch in fork.branches {
+      invariant reached.size >= reached_before.size
+        and reached[..reached_before.size] == reached_before
+      invariant every index in found_before { found.has(index) }
+      invariant every index in found { index < @all.size }
+      invariant every i in reached_before.size..reached.size { depth < reached[i] < @forks.size }
+      invariant every earlier in fork.branches[..way] {
+        if earlier.takes(own, slack) { earlier.target.is_in(reached, found) }
+      }
+
+      if not branch.takes(own, slack) { continue }
       match branch.target {
         :leader(index) => found.push(index)
         :fork(next) => reached.push(next)
@@ -69,6 +94,16 @@ pub fn Leaders.candidates(self, version: Layout, limit: u16) -> List<Size> {
     }
 
     done += 1
+    spec depth += Int(done == level_end)
+    spec level_end = if done == level_end { reached.size } else { level_end }
+  }
+
+  prove every index, leader in @all {
+    every way: Nearness {
+      if fits(version, leader.layout, way) and way.distance <= limit { found.has(index) }
+    }
+  } by {
+    near_leader_is_found(@forks, reached, found, version, leader.layout, way, slack, index)
   }
 
   found
@@ -82,9 +117,13 @@ pub fn Leaders.add(edit self, take leader: Leader, limit: u16) {
   var at: Size = 0
   while @forks[at].branch_for(points) is some(way)
       and @forks[at].branches[way].target is :fork(next) {
+    invariant gets_to(@forks, at, leader.layout)
+    decreases @forks.size - at
+
     at = next
   }
 
+  spec before = @forks
   added = Target.leader(@all.size)
   if @forks[at].branch_for(points) is some(way)
       and @forks[at].branches[way].target is :leader(other)
@@ -93,14 +132,33 @@ pub fn Leaders.add(edit self, take leader: Leader, limit: u16) {
     theirs = Branch.around(gap(points_of(@all[other].layout), landmark), limit, :leader(other))
     @forks[at].branches[way].target = :fork(@forks.size)
     @forks.push(Fork { landmark, branches: [ours, theirs] })
+    proof path_stays(before, @forks, at, leader.layout)
+    prove @forks[at].sends(leader.layout, :fork(before.size))
+    prove gets_to(@forks, before.size, leader.layout)
+    prove @forks[before.size].sends(leader.layout, added)
+    prove is_filed(@forks, @all.size, leader.layout)
+    prove @forks[before.size].sends(@all[other].layout, :leader(other))
+    prove every index, each in @all { is_filed(@forks, index, each.layout) } by {
+      leader_stays(before, @forks, index, each.layout)
+    }
   } else {
     @forks[at].branches.push(Branch.around(gap(points, @forks[at].landmark), limit, added))
+    proof path_stays(before, @forks, at, leader.layout)
+    prove @forks[at].sends(leader.layout, added)
+    prove is_filed(@forks, @all.size, leader.layout)
+    prove every index, each in @all { is_filed(@forks, index, each.layout) } by {
+      leader_stays(before, @forks, index, each.layout)
+    }
   }
 
   @all.push(leader)
 }
 
 fn Fork.branch_for(self, points: [Point]) -> Size? {
+  claim if result is some(way) {
+    way < @branches.size and @branches[way].takes(gap(points, @landmark), 0)
+  }
+
   own = gap(points, @landmark)
   @branches.find_where(branch => branch.takes(own, 0))
 }
@@ -110,7 +168,7 @@ fn Branch.around(middle: Gap, limit: u16, target: Target) -> Branch {
   Branch { low: middle - limit / 2, high: middle + limit / 2, target }
 }
 
-fn Branch.takes(self, own: Gap, slack: Int) -> Bool { @low - slack <= own <= @high + slack }
+fn Branch.takes(self, own: Gap, slack: Size) -> Bool { @low - slack <= own <= @high + slack }
 
 // Returns a carton of `a` that's far from any of `b`, or none if they're too alike to be worth a
 // fork. A poor choice only costs time.

@@ -106,7 +106,7 @@ pub proof fn reaching_needs_only_partners(a: Pattern, b: Pattern, way: Nearness)
 }
 
 // The layers are of one size, so no carton of the second is left without a partner.
-proof fn pairing_leaves_none(a: [Footprint], b: [Footprint], slide: Slide, error: Int) {
+pub proof fn pairing_leaves_none(a: [Footprint], b: [Footprint], slide: Slide, error: Int) {
   require can_pair(a, b, slide, error)
 
   claim every partner in b {

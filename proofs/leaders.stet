@@ -16,10 +16,10 @@ spec fn is_tree(forks: [Fork], count: Int) -> Bool {
   }
 }
 
-// Whether the fork has a branch to the target that takes the layout's gap, give or take the slack.
-spec fn Fork.sends(self, layout: Layout, slack: Int, target: Target) -> Bool {
+// Whether the fork has a branch to the target that takes the layout's gap.
+spec fn Fork.sends(self, layout: Layout, target: Target) -> Bool {
   any branch in @branches {
-    branch.target == target and branch.takes(gap_of(layout, @landmark), slack)
+    branch.target == target and branch.takes(gap_of(layout, @landmark), 0)
   }
 }
 
@@ -29,13 +29,172 @@ spec fn gets_to(forks: [Fork], at: Size, layout: Layout) -> Bool {
 
   at < forks.size
     and (at == 0 or any parent in 0..at {
-      forks[parent].sends(layout, 0, :fork(at)) and gets_to(forks, parent, layout)
+      forks[parent].sends(layout, :fork(at)) and gets_to(forks, parent, layout)
     })
 }
 
 // Whether a leader's layout can get from the root to that leader.
 spec fn is_filed(forks: [Fork], index: Size, layout: Layout) -> Bool {
   any at in 0..forks.size {
-    forks[at].sends(layout, 0, :leader(index)) and gets_to(forks, at, layout)
+    forks[at].sends(layout, :leader(index)) and gets_to(forks, at, layout)
+  }
+}
+
+// Whether a search has come to the target.
+spec fn Target.is_in(self, reached: [Size], found: [Size]) -> Bool {
+  match self {
+    :leader(index) => found.has(index)
+    :fork(at) => reached.has(at)
+  }
+}
+
+// Whether a search has followed each branch that's within the slack of the version's gap.
+spec fn Fork.is_followed(
+  self,
+  version: Layout,
+  slack: Size,
+  reached: [Size],
+  found: [Size],
+) -> Bool {
+  every branch in @branches {
+    if branch.takes(gap_of(version, @landmark), slack) { branch.target.is_in(reached, found) }
+  }
+}
+
+// Partners are within the distance of each other once they're slid, and so are the two corners.
+proof fn gaps_are_close(version: Layout, target: Layout, way: Nearness, landmark: Point) {
+  require fits(version, target, way)
+
+  claim -2 * way.distance
+    <= gap_of(version, landmark) - gap_of(target, landmark)
+    <= 2 * way.distance
+
+  (ours, theirs) = (points_of(version), points_of(target))
+  (from, to) = (corner(version), corner(target))
+  nearness.sorted_xs_are_close(version, target, way)
+  nearness.sorted_ys_are_close(version, target, way)
+  if version.cartons.size > 0 {
+    prove -way.distance <= from.x + way.slide.x - to.x <= way.distance
+    prove -way.distance <= from.y + way.slide.y - to.y <= way.distance
+  }
+
+  prove every i in 0..ours.size {
+    gap(theirs, landmark) <= between(ours[i], landmark) + 2 * way.distance
+  } by {
+    nearness.carton_has_partner(version, target, way, i)
+    prove any j in 0..theirs.size { between(ours[i], theirs[j]) <= 2 * way.distance }
+  }
+
+  prove every j in 0..theirs.size {
+    gap(ours, landmark) <= between(theirs[j], landmark) + 2 * way.distance
+  } by {
+    nearness.partner_has_carton(version, target, way, j)
+    prove any i in 0..ours.size { between(ours[i], theirs[j]) <= 2 * way.distance }
+  }
+}
+
+// A search with enough slack follows every branch that a near layout can.
+spec fn keeps_up(forks: [Fork], reached: [Size], found: [Size], layout: Layout) -> Bool {
+  reached.has(0) and every at in reached {
+    at < forks.size and every target: Target {
+      if forks[at].sends(layout, target) { target.is_in(reached, found) }
+    }
+  }
+}
+
+proof fn fork_is_reached(forks: [Fork], reached: [Size], found: [Size], layout: Layout, at: Size) {
+  require keeps_up(forks, reached, found, layout)
+
+  claim if gets_to(forks, at, layout) { reached.has(at) }
+
+  decreases at
+
+  prove every parent in 0..at {
+    if gets_to(forks, parent, layout) { reached.has(parent) }
+  } by {
+    fork_is_reached(forks, reached, found, layout, parent)
+  }
+}
+
+proof fn near_leader_is_found(
+  forks: [Fork],
+  reached: [Size],
+  found: [Size],
+  version: Layout,
+  layout: Layout,
+  way: Nearness,
+  slack: Size,
+  index: Size,
+) {
+  require fits(version, layout, way), 2 * way.distance <= slack, is_filed(forks, index, layout)
+  require reached.has(0),
+    every at in reached {
+      at < forks.size and forks[at].is_followed(version, slack, reached, found)
+    }
+
+  claim found.has(index)
+
+  prove every at in reached {
+    every target: Target {
+      if forks[at].sends(layout, target) { target.is_in(reached, found) }
+    }
+  } by {
+    gaps_are_close(version, layout, way, forks[at].landmark)
+  }
+
+  prove every at in 0..forks.size {
+    if gets_to(forks, at, layout) { reached.has(at) }
+  } by {
+    fork_is_reached(forks, reached, found, layout, at)
+  }
+}
+
+// Whether each fork still has its landmark and its branches, though one that led to a leader may
+// now lead elsewhere.
+spec fn keeps_forks(before: [Fork], after: [Fork]) -> Bool {
+  before.size <= after.size and every at, fork in before {
+    after[at].landmark == fork.landmark
+      and fork.branches.size <= after[at].branches.size
+      and every way, branch in fork.branches {
+        branch.target is :leader(_) or after[at].branches[way] == branch
+      }
+  }
+}
+
+proof fn path_stays(before: [Fork], after: [Fork], at: Size, layout: Layout) {
+  require keeps_forks(before, after)
+
+  claim if gets_to(before, at, layout) { gets_to(after, at, layout) }
+
+  decreases at
+
+  prove every parent in 0..at {
+    if gets_to(before, parent, layout) { gets_to(after, parent, layout) }
+  } by {
+    path_stays(before, after, parent, layout)
+  }
+}
+
+// A leader can still be found if its branch is as it was, or now leads to it through a new fork.
+proof fn leader_stays(before: [Fork], after: [Fork], index: Size, layout: Layout) {
+  require keeps_forks(before, after), is_filed(before, index, layout)
+  require every at, fork in before {
+    if fork.sends(layout, :leader(index)) {
+      after[at].sends(layout, :leader(index))
+        or before.size < after.size
+          and after[at].sends(layout, :fork(before.size))
+          and after[before.size].sends(layout, :leader(index))
+    }
+  }
+
+  claim is_filed(after, index, layout)
+
+  prove every at in 0..before.size {
+    if before[at].sends(layout, :leader(index)) and gets_to(before, at, layout) {
+      is_filed(after, index, layout)
+    }
+  } by {
+    path_stays(before, after, at, layout)
+    if not after[at].sends(layout, :leader(index)) { prove gets_to(after, before.size, layout) }
   }
 }

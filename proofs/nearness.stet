@@ -2,7 +2,7 @@
 
 part of nearness
 
-spec fn is_partner(carton: Carton, partner: Carton, way: Nearness) -> Bool {
+pub spec fn is_partner(carton: Carton, partner: Carton, way: Nearness) -> Bool {
   carton.is_crosswise == partner.is_crosswise
     and -way.distance <= carton.x + way.slide.x - partner.x <= way.distance
     and -way.distance <= carton.y + way.slide.y - partner.y <= way.distance
@@ -15,10 +15,21 @@ spec fn is_spanned(carton: Carton, partner: Carton, along: Spread, across: Sprea
     and across.has(partner.y - carton.y)
 }
 
-proof fn carton_has_partner(version: Layout, target: Layout, way: Nearness, index: Int) {
+pub proof fn carton_has_partner(version: Layout, target: Layout, way: Nearness, index: Int) {
   require fits(version, target, way), 0 <= index < version.cartons.size
 
   claim any partner in target.cartons { is_partner(version.cartons[index], partner, way) }
+}
+
+pub proof fn partner_has_carton(version: Layout, target: Layout, way: Nearness, index: Int) {
+  require fits(version, target, way), 0 <= index < target.cartons.size
+
+  claim any carton in version.cartons { is_partner(carton, target.cartons[index], way) }
+
+  (a, b) = (version.footprints(), target.footprints())
+  distance.partners_make_pairing(a, b, way.slide, way.distance, target.frame.carton.width)
+  distance.pairing_leaves_none(a, b, way.slide, way.distance)
+  prove any carton in a { is_close(carton, b[index], way.slide, way.distance) }
 }
 
 proof fn spanned_cartons_have_partners(
@@ -51,7 +62,7 @@ proof fn counts_place_a_rank(sorted: [u16], at: Int, bound: Int) {
 
 // The cartons up to the i-th least x have as many partners, so the target's i-th least can't be
 // past where those lie. The same goes for the cartons from there on.
-proof fn sorted_xs_are_close(version: Layout, target: Layout, way: Nearness) {
+pub proof fn sorted_xs_are_close(version: Layout, target: Layout, way: Nearness) {
   require fits(version, target, way)
 
   claim every i in 0..version.xs.size {
@@ -88,7 +99,7 @@ proof fn sorted_xs_are_close(version: Layout, target: Layout, way: Nearness) {
 }
 
 // The same for y.
-proof fn sorted_ys_are_close(version: Layout, target: Layout, way: Nearness) {
+pub proof fn sorted_ys_are_close(version: Layout, target: Layout, way: Nearness) {
   require fits(version, target, way)
 
   claim every i in 0..version.ys.size {
@@ -131,7 +142,7 @@ proof fn counts_agree(layer: Layout, bound: Int) {
   claim layer.ys.count(n => n >= bound) == layer.footprints().count(c => c.y_start >= bound)
 }
 
-proof fn fitting_is_reaching(
+pub proof fn fitting_is_reaching(
   version: Layout,
   target: Layout,
   a: Pattern,

@@ -1,0 +1,93 @@
+// Why trying the leaders a symmetry at a time, in any order, finds the nearest.
+
+part of groups
+
+// Whether the best leader so far is within the least distance so far, which starts as the
+// tolerance.
+spec fn is_within(
+  versions: Versions,
+  leaders: [Leader],
+  tolerance: Int,
+  best: Size?,
+  least: Int,
+) -> Bool {
+  if best is some(winner) {
+    0 <= least <= tolerance and any leader in leaders {
+      leader.id == winner and any way: Nearness {
+        fits(versions.layouts[Int(way.symmetry)], leader.layout, way) and way.distance == least
+      }
+    }
+  } else {
+    least == tolerance
+  }
+}
+
+// Whether this symmetry brings the leader no nearer than the best so far, or as near if it's lower.
+spec fn cannot_win(
+  versions: Versions,
+  symmetry: Symmetry,
+  leader: Leader,
+  best: Size?,
+  least: Int,
+) -> Bool {
+  every way: Nearness {
+    if way.symmetry == symmetry and fits(versions.layouts[Int(symmetry)], leader.layout, way) {
+      way.distance > least - Int(best is some(winner) and leader.id >= winner)
+    }
+  }
+}
+
+// Fitting a version is reaching a pattern, so the least distance is that of the winner's best way.
+proof fn winner_has_best_way(
+  versions: Versions,
+  leaders: [Leader],
+  tolerance: Int,
+  held: [Pattern],
+  id: Size,
+  best: Size?,
+  least: Int,
+) {
+  require id < held.size, versions.are_of(held[id]), are_shown(held, leaders)
+  require is_within(versions, leaders, tolerance, best, least)
+  require every leader in leaders {
+    every symmetry: Symmetry { cannot_win(versions, symmetry, leader, best, least) }
+  }
+
+  claim every other in leaders {
+    not are_within(
+      held[id],
+      held[other.id],
+      least - Int(best is some(winner) and other.id >= winner),
+    )
+  }
+
+  claim if best is some(winner) {
+    any way: Nearness {
+      is_best(held[id], held[winner], way) and way.distance == least
+    }
+  }
+
+  prove every leader in leaders {
+    every way: Nearness {
+      reaches(held[id], held[leader.id], way)
+        == fits(versions.layouts[Int(way.symmetry)], leader.layout, way)
+    }
+  } by {
+    nearness.fitting_is_reaching(
+      versions.layouts[Int(way.symmetry)],
+      leader.layout,
+      held[id],
+      held[leader.id],
+      way,
+    )
+  }
+
+  if best is some(winner) {
+    prove are_within(held[id], held[winner], least)
+    prove not are_within(held[id], held[winner], least - 1)
+    if leaders.first_where(leader => leader.id == winner) is some(leader) {
+      found = versions.nearness_to(leader.layout, 65_535)
+      prove found is some(way) and is_best(held[id], held[winner], way) and way.distance == least
+    }
+  }
+}
