@@ -153,6 +153,7 @@ fn nearest(
 
   var best: Size? = none, least = tolerance
   for turn, symmetry in Symmetry.all {
+    // The best so far really is that near, and no symmetry so far has let another beat it.
     invariant is_within(versions, leaders.all, tolerance, best, least)
     invariant every leader in leaders.all {
       every earlier in 0..turn {
@@ -163,7 +164,6 @@ fn nearest(
     version = versions.layouts[Int(symmetry)]
     candidates = leaders.candidates(version, try limit_for(version.frame, least))
     for at, index in candidates {
-      invariant is_within(versions, leaders.all, tolerance, best, least)
       invariant every leader in leaders.all {
         every earlier in 0..turn {
           cannot_win(versions, Symmetry.all[earlier], leader, best, least)

@@ -59,7 +59,7 @@ pub fn Leaders.candidates(self, version: Layout, limit: u16) -> List<Size> {
   var found = List<Size>(), reached: List<Size> = [0], done = 0
   slack = 2 * Int(limit)
 
-  // The forks are reached a level at a time, and none is before its depth in `forks`.
+  // This ends, since it goes down a level at a time, and a fork's place is at least its depth.
   spec var depth = 0, level_end = 1
   while done < reached.size {
     invariant 0 <= done <= level_end <= reached.size and reached[0] == 0 and depth >= 0
@@ -76,13 +76,13 @@ pub fn Leaders.candidates(self, version: Layout, limit: u16) -> List<Size> {
     fork = @forks[reached[done]]
     own = gap(points, fork.landmark)
     spec (reached_before, found_before) = (reached, found)
-    for way, branch in fork.branches {
+    for choice, branch in fork.branches {
       invariant reached.size >= reached_before.size
         and reached[..reached_before.size] == reached_before
       invariant every index in found_before { found.has(index) }
       invariant every index in found { index < @all.size }
       invariant every i in reached_before.size..reached.size { depth < reached[i] < @forks.size }
-      invariant every earlier in fork.branches[..way] {
+      invariant every earlier in fork.branches[..choice] {
         if earlier.takes(own, slack) { earlier.target.is_in(reached, found) }
       }
 
@@ -115,8 +115,8 @@ pub fn Leaders.add(edit self, take leader: Leader, limit: u16) {
 
   points = points_of(leader.layout)
   var at: Size = 0
-  while @forks[at].branch_for(points) is some(way)
-      and @forks[at].branches[way].target is :fork(next) {
+  while @forks[at].branch_for(points) is some(choice)
+      and @forks[at].branches[choice].target is :fork(next) {
     invariant gets_to(@forks, at, leader.layout)
     decreases @forks.size - at
 
@@ -125,18 +125,21 @@ pub fn Leaders.add(edit self, take leader: Leader, limit: u16) {
 
   spec before = @forks
   added = Target.leader(@all.size)
-  if @forks[at].branch_for(points) is some(way)
-      and @forks[at].branches[way].target is :leader(other)
+
+  // If its branch ends at a leader that it can be told from, a new fork takes that one's place.
+  if @forks[at].branch_for(points) is some(choice)
+      and @forks[at].branches[choice].target is :leader(other)
       and landmark_between(leader.layout, @all[other].layout, limit) is some(landmark) {
     ours = Branch.around(gap(points, landmark), limit, added)
     theirs = Branch.around(gap(points_of(@all[other].layout), landmark), limit, :leader(other))
-    @forks[at].branches[way].target = :fork(@forks.size)
+    @forks[at].branches[choice].target = :fork(@forks.size)
     @forks.push(Fork { landmark, branches: [ours, theirs] })
+
+    // Both leaders now go through the new fork, and the others go as they did.
     proof path_stays(before, @forks, at, leader.layout)
     prove @forks[at].sends(leader.layout, :fork(before.size))
     prove gets_to(@forks, before.size, leader.layout)
     prove @forks[before.size].sends(leader.layout, added)
-    prove is_filed(@forks, @all.size, leader.layout)
     prove @forks[before.size].sends(@all[other].layout, :leader(other))
     prove every index, each in @all { is_filed(@forks, index, each.layout) } by {
       leader_stays(before, @forks, index, each.layout)
@@ -145,18 +148,14 @@ pub fn Leaders.add(edit self, take leader: Leader, limit: u16) {
     @forks[at].branches.push(Branch.around(gap(points, @forks[at].landmark), limit, added))
     proof path_stays(before, @forks, at, leader.layout)
     prove @forks[at].sends(leader.layout, added)
-    prove is_filed(@forks, @all.size, leader.layout)
-    prove every index, each in @all { is_filed(@forks, index, each.layout) } by {
-      leader_stays(before, @forks, index, each.layout)
-    }
   }
 
   @all.push(leader)
 }
 
 fn Fork.branch_for(self, points: [Point]) -> Size? {
-  claim if result is some(way) {
-    way < @branches.size and @branches[way].takes(gap(points, @landmark), 0)
+  claim if result is some(choice) {
+    choice < @branches.size and @branches[choice].takes(gap(points, @landmark), 0)
   }
 
   own = gap(points, @landmark)

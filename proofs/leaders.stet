@@ -82,14 +82,12 @@ proof fn gaps_are_close(version: Layout, target: Layout, way: Nearness, landmark
     gap(theirs, landmark) <= between(ours[i], landmark) + 2 * way.distance
   } by {
     nearness.carton_has_partner(version, target, way, i)
-    prove any j in 0..theirs.size { between(ours[i], theirs[j]) <= 2 * way.distance }
   }
 
   prove every j in 0..theirs.size {
     gap(ours, landmark) <= between(theirs[j], landmark) + 2 * way.distance
   } by {
     nearness.partner_has_carton(version, target, way, j)
-    prove any i in 0..ours.size { between(ours[i], theirs[j]) <= 2 * way.distance }
   }
 }
 
@@ -155,8 +153,8 @@ spec fn keeps_forks(before: [Fork], after: [Fork]) -> Bool {
   before.size <= after.size and every at, fork in before {
     after[at].landmark == fork.landmark
       and fork.branches.size <= after[at].branches.size
-      and every way, branch in fork.branches {
-        branch.target is :leader(_) or after[at].branches[way] == branch
+      and every choice, branch in fork.branches {
+        branch.target is :leader(_) or after[at].branches[choice] == branch
       }
   }
 }
@@ -195,6 +193,5 @@ proof fn leader_stays(before: [Fork], after: [Fork], index: Size, layout: Layout
     }
   } by {
     path_stays(before, after, at, layout)
-    if not after[at].sends(layout, :leader(index)) { prove gets_to(after, before.size, layout) }
   }
 }
