@@ -7,3 +7,9 @@ pub fn processor_time() -> Duration {
   :ok(user, system, _) = Process.resource_usage() else panic("a process can ask what it has used")
   Duration.from_ms((user + system) / 1000)
 }
+
+// The most memory that it has held at once, in bytes.
+pub fn peak_memory() -> Int {
+  :ok(_, _, bytes) = Process.resource_usage() else panic("a process can ask what it has used")
+  bytes
+}
