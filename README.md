@@ -174,9 +174,7 @@ These times are from bench/main.stet, on one core, and vary by about a third fro
 | 4.2 million cartons on the largest pallet | 17 MB | 0.18 s | 0.12 s | 7 ms |
 | 65,534 cartons of 65,535 × 1, the slowest shape to check for overlaps | 270 KB | 0.29 s | 0.29 s | 0.1 ms |
 
-Centering a layer takes up to a third longer than encoding it, and 8 more bytes of memory for each carton.
-
-A call needs about 50 bytes of working memory for each carton. For `decode` that's up to about 25 times the record's size, plus 130 KB, so limit the size of the records that you take from outsiders.
+Centering a layer takes up to a third longer than encoding it.
 
 These are from bench/nearness.stet, on a machine that takes about twice as long for the table above. Each library has 100,000 patterns, 100 to a pallet and carton.
 
@@ -189,3 +187,29 @@ These are from bench/nearness.stet, on a machine that takes about twice as long 
 | Search those libraries | 4 and 16 ms |
 
 Grouping compares each pattern with every earlier leader that has its pallet, carton and number of cartons. So its time grows with the square of how many patterns share those.
+
+## Memory
+These are bytes for each carton, at the peak of a process that does just one job, and not counting the layer that it's given. They're from bench/memory.stet, on x86-64 Linux, with a shuffled square of 31 × 29 cartons on the largest pallet. They vary with how the allocator rounds sizes up, so set your limits by the last column.
+
+| Job | What it does | 4 million cartons | The most, in ten sizes from 100,000 up | Allow |
+|-|-|-:|-:|-:|
+| encode | Encodes the layer | 42 | 46 | 60 |
+| center | Centers it | 49 | 55 | 70 |
+| decode | Encodes it, and decodes the record | 46 | 50 | 60 |
+| same | Calls `is_same` on it and itself | 46 | 50 | 60 |
+| compare | Compares it with itself | 73 | 79 | 100 |
+| search | Adds it to a library, and searches for it | 97 | 106 | 130 |
+| group2 | Adds two such layers, and groups them | 97 | 105 | 130 |
+| group6 | Adds six, and groups them | 162 | 193 | 250 |
+
+Checking a layer for overlaps also takes 2 bytes for each cell of its pallet's length, which is at most 130 KB.
+
+Grouping holds all the leaders of one pallet, carton and number of cartons at once. So as the last two rows show, allow 30 more bytes for each carton of each further pattern that shares those, and 400 bytes for each pattern in the library. Whole libraries, the first two of which "Speed" describes, took this much:
+
+| Library | To hold it | More, to group it at tolerance 0 |
+|-|-:|-:|
+| Turned, 100,000 patterns | 70 MB | 5 MB |
+| Crowd, 90,000 patterns | 16 MB | 34 MB |
+| 1,050,000 layers of two cartons, on one pallet | 156 MB | 222 MB |
+
+Limit the size of the records that you take from outsiders, and allow `decode` 25 times that. The densest records, of 1 × 1 cartons that fill a pallet, took 16 times their size for 512 × 512, and 14 times for 2,048 × 2,048.

@@ -8,7 +8,7 @@ stet build bench/memory.stet -o "$folder/memory"
 
 status=0
 for job in encode center decode same compare search group2 group6; do
-  allowed=$(sed -n 's/^A call needs about \([0-9]*\) bytes.*/\1/p' README.md)
+  allowed=$(sed -n "s/^| $job |.*| \([0-9]*\) |\$/\1/p" README.md)
   for row in 500 2000; do
     took=$("$folder/memory" $job $row)
     if ! [ "$took" -le "$allowed" ]; then
