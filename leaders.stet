@@ -106,7 +106,8 @@ pub fn Leaders.candidates(self, version: Layout, limit: u16) -> List<Size> {
     near_leader_is_found(@forks, reached, found, version, leader.layout, way, slack, index)
   }
 
-  found
+  // If that's most of them, it's quicker to read them all in the order that they lie in memory.
+  if 2 * found.size > @all.size { List.filled_by(@all.size, index => index) } else { found }
 }
 
 // The tree is shaped to suit `limit`, but `candidates` is right for any.
