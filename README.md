@@ -151,11 +151,13 @@ The claims are in palletprint.stet, proofs/laws.stet, library.stet and fingerpri
 - They don't say that a damaged record is refused. If the damage makes it another pattern's record, it decodes as that pattern.
 - They don't say which cell is named if several are covered twice, or which reason a record gets if several are true.
 - They set no limit on time or memory.
-- That an outsider can't build collisions isn't proved. It rests on SipHash, and on your keeping the key secret. Someone who has the key can find a collision in about a minute.
+- That an outsider can't build collisions isn't proved. It rests on SipHash, and on your keeping the key secret. Someone who has the key can find a collision in a few billion tries.
 
 ## What's only tested
 - The words of each refusal.
 - That comparing a million cartons and grouping 100,000 patterns are quick. test/large_nearness.stet allows each a minute.
+- That grouping takes under 10 s for 100,000 layers that differ only in which cartons are turned, 100 to a pallet, and for Crowd's 30,000 at tolerances up to 2. test/grouping_speed.stet tries the libraries under "Speed", and test/grouping_kinds.stet draws others like them.
+- That no job under "Memory" takes more than its first table says to allow. test/readme_memory.sh measures each.
 - That a program which has a `Key` or a `Library` can't read, print, compare or serialize the key. test/key_stays_secret.sh expects the compiler to refuse each of those, and fails if the key's module offers a new call.
 - That no memory is set aside for a record's cartons if it's too short for its count, or is refused as `:too_many_cartons`.
 
@@ -165,28 +167,37 @@ As a check on the claims themselves, the tests also compare the package with a s
 That a side is 1 to 65,535 is checked in your code, where it builds a `Rectangle`, and it panics there if not. So pass a size that came from outside through `Side.of(n)`, which returns none instead.
 
 ## Speed
-These times are from bench/main.stet, on one core, and vary by about a third from run to run.
+All times were measured on one core of a virtual machine with an AMD EPYC (Zen 5) processor, in programs made by `stet build`. They took up to half as long again when its host was busy, and grouping many patterns on one pallet took up to three times as long.
 
-| Layer | Record | Encode | Decode | Fingerprint |
-|-|-:|-:|-:|-:|
-| 15 cartons on 1200 × 800 | 52 B | 0.7 µs | 0.7 µs | 0.03 µs |
-| 99 cartons on 1200 × 800 | 285 B | 3.9 µs | 3.0 µs | 0.14 µs |
-| 4.2 million cartons on the largest pallet | 17 MB | 0.18 s | 0.12 s | 7 ms |
-| 65,534 cartons of 65,535 × 1, the slowest shape to check for overlaps | 270 KB | 0.29 s | 0.29 s | 0.1 ms |
+These are from bench/main.stet.
 
-Centering a layer takes up to a third longer than encoding it.
+| Layer | Record | Encode | Center | Decode | Fingerprint |
+|-|-:|-:|-:|-:|-:|
+| 15 cartons on 1200 × 800 | 52 B | 0.6 µs | 0.6 µs | 0.6 µs | 0.02 µs |
+| 99 cartons on 1200 × 800 | 285 B | 3.1 µs | 3.3 µs | 2.5 µs | 0.1 µs |
+| 4.2 million cartons on the largest pallet | 17 MB | 0.13 s | 0.15 s | 0.09 s | 6 ms |
+| 65,534 cartons of 65,535 × 1, the slowest shape to check for overlaps | 270 KB | 0.23 s | 0.23 s | 0.23 s | 0.1 ms |
 
-These are from bench/nearness.stet, on a machine that takes about twice as long for the table above. Each library has 100,000 patterns, 100 to a pallet and carton.
+The rest are from bench/nearness.stet. Comparing two layers of a million cartons took 0.4 s, and two of 4.2 million took 0.9 s.
 
-| Job | Time |
-|-|-:|
-| Compare two layers of a million cartons | 0.6 s |
-| Compare two layers of 4.2 million | 1.6 s |
-| Group a library of 15-carton layers | 0.4 to 1 s |
-| Group a library of 99-carton layers | 2 to 5 s |
-| Search those libraries | 4 and 16 ms |
+| Library | Group, by tolerance | Search |
+|-|-|-:|
+| 100,000 grids of 15 cartons with one astray, 100 to a pallet | 0.2 to 0.3 s at 0, 1, 3 or 1,000 | 1 ms |
+| The same, with 99 cartons | 1 to 2.2 s at 0, 1, 3 or 1,000 | 2 to 3 ms |
+| Turned: 100,000 grids of 99 cartons, 100 to a pallet, with three crosswise in the first, middle or last rows | 0.9 to 1.3 s at 0, 5 or 1,000 | 2 ms |
+| Crowd: 30,000 layers of 15 cartons on one pallet, each carton up to 30 cells off a grid | 0.1 s at 0, 0.5 s at 1, 1.2 s at 2 | 50 ms |
+| Crowd, with 90,000 layers | 0.35 s at 0, 3.5 s at 1, 11 s at 2 | 160 ms |
 
-Grouping compares each pattern with every earlier leader that has its pallet, carton and number of cartons. So its time grows with the square of how many patterns share those.
+### Where grouping is slow
+Grouping skips the leaders that have some carton far from where a pattern has it. So it's slow if many patterns share a pallet, carton and number of cartons, and aren't within the tolerance of each other, but no carton's place varies by more than about six times the tolerance. Each is then compared with most of the leaders, so the time grows with the square of how many share those, and with the number of cartons.
+
+| Library | Group, by tolerance |
+|-|-|
+| Crowd, with 30,000 layers | 11 s at 5, 30 s at 10 |
+| The same, but each carton is only up to 4 cells off the grid | 0.1 s at 0, 18 s at 1 |
+| 100,000 grids of 99 cartons, 100 to a pallet, with three in the last rows moved by 3 cells | 1.2 s at 0, 9 s at 1 |
+
+Anyone who can submit patterns can build such a library for any tolerance above 0. So limit how many patterns may share a pallet, carton and number of cartons, and how many cartons a layer may have.
 
 ## Memory
 These are bytes for each carton, at the peak of a process that does just one job, and not counting the layer that it's given. They're from bench/memory.stet, on x86-64 Linux, with a shuffled square of 31 × 29 cartons on the largest pallet. They vary with how the allocator rounds sizes up, so set your limits by the last column.

@@ -110,16 +110,20 @@ pub fn on_pallets(layers: [Pattern], pallets: Int) -> Library {
   library
 }
 
-// Layers of 15 cartons of 200 × 230 on 1200 × 800, each up to 30 cells off a grid in x and in y.
-pub fn crowd(count: Int) -> List<Pattern> {
+// Layers of 15 cartons of 200 × 230 on 1200 × 800, each up to `jitter` cells off a grid in x and y.
+pub fn crowd(count: Int, jitter: Int = 30) -> List<Pattern> {
   var draw = 1, layers = List<Pattern>()
   for _ in 0..count {
     var placements = List<Placement>()
     for k in 0..15 {
       draw = draw * 48_271 % 2_147_483_647
-      x = 235 * (k % 5) + draw % 31
+      x = 235 * (k % 5) + draw % (jitter + 1)
       draw = draw * 48_271 % 2_147_483_647
-      placements.push(Placement { x, y: 265 * (k / 5) + draw % 31, orientation: :lengthwise })
+      placements.push(Placement {
+        x,
+        y: 265 * (k / 5) + draw % (jitter + 1),
+        orientation: :lengthwise,
+      })
     }
 
     layers.push(Pattern {

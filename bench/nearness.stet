@@ -1,7 +1,10 @@
-// Times comparing, searching and grouping at the largest sizes that planners need.
+// Times comparing, searching and grouping at the largest sizes that planners need, and where
+// grouping is slowest. It takes a few minutes.
 
-import palletprint { Pattern, compare, decode }
-import ./layers { crowded_library, grid, million }
+import palletprint { Library, Pattern, compare, decode }
+import ./layers {
+  crowd, crowded_library, grid, library_of, million, on_pallets, triples_from, turned_layer,
+}
 
 fn report_comparison(name: Str, a: Pattern, b: Pattern) {
   start = Clock.monotonic()
@@ -9,10 +12,9 @@ fn report_comparison(name: Str, a: Pattern, b: Pattern) {
   Console.print("compare {name}: {Clock.monotonic() - start}, at distance {found.distance}")
 }
 
-fn report_library(columns: Int, rows: Int, jitter: Int) {
-  library = crowded_library(columns, rows, jitter)
-  Console.print("{library.records.size} patterns of {columns * rows} cartons, out by {jitter}")
-  for tolerance in [0, jitter + 1, 1000] {
+fn report_library(name: Str, library: Library, tolerances: [Int]) {
+  Console.print("{library.records.size} patterns {name}")
+  for tolerance in tolerances {
     start = Clock.monotonic()
     groups = library.group(tolerance)
     grouped = groups.sum(group => group.size)
@@ -24,12 +26,32 @@ fn report_library(columns: Int, rows: Int, jitter: Int) {
   Console.print("  search: {Clock.monotonic() - start}, {matches.size} found")
 }
 
+// Turned's grid, but these cartons are moved 3 cells across the pallet, and none is turned.
+fn nudged_layer(moved: [Int]) -> Pattern {
+  var layer = turned_layer([])
+  for k in moved { layer.placements[k].y += 3 }
+  layer
+}
+
 fn main() {
   report_comparison("a million cartons", million(0, 0), million(3, 5))
   shuffled = grid((65_535, 65_535), (32, 32), :lengthwise)
   report_comparison("4.2 million, shuffled", shuffled, shuffled)
   for jitter in [0, 2] {
-    report_library(5, 3, jitter)
-    report_library(11, 9, jitter)
+    for (columns, rows) in [(5, 3), (11, 9)] {
+      library = crowded_library(columns, rows, jitter)
+      report_library("of {columns * rows} cartons, out by {jitter}", library, [0, jitter + 1, 1000])
+    }
   }
+
+  for first in [0, 38, 77] {
+    library = on_pallets(triples_from(first).map(choice => turned_layer(choice)), 1000)
+    report_library("with three turned from {first} on", library, [0, 5, 1000])
+  }
+
+  report_library("on one pallet", library_of(crowd(30_000)), [0, 1, 2, 5, 10])
+  report_library("on one pallet", library_of(crowd(90_000)), [0, 1, 2])
+  report_library("on one pallet, out by 4", library_of(crowd(30_000, 4)), [0, 1])
+  nudged = on_pallets(triples_from(77).map(choice => nudged_layer(choice)), 1000)
+  report_library("with three nudged", nudged, [0, 1])
 }
