@@ -7,6 +7,7 @@ Add it to your program with `stet add PATH/TO/THIS/FOLDER warehouse/palletprint`
 import warehouse/palletprint { Key, Library, Pattern, Placement, Rectangle }
 
 fn main() {
+  // A side that isn't 1 to 65,535 panics here. For one from a site, see "Data from outside".
   pattern = Pattern {
     pallet: Rectangle { length: 1200, width: 800 },
     carton: Rectangle { length: 400, width: 300 },
@@ -62,6 +63,48 @@ fn main() {
 ```
 
 demo/main.stet is a longer program, which merges three sites' patterns, draws them and finds the near ones. Build it with `stet build demo/main.stet -o tmp/demo`.
+
+## Data from outside
+Two checks are yours to make. Building a `Rectangle` panics if a side is out of range, so pass each side that came from outside through `Side.of`. And a record has no checksum, so a damaged one may decode as another pattern. Save its fingerprint beside it, and compare them when you load it.
+
+```stet
+import warehouse/palletprint { Key, Pattern, Placement, Rectangle, Side }
+
+// Returns none unless both sides are 1 to 65,535.
+fn checked_size(length: Int, width: Int) -> Rectangle? {
+  Rectangle { length: try Side.of(length), width: try Side.of(width) }
+}
+
+data Saved { record: List<u8>, fingerprint: u64 }
+
+fn save(key: Key, pattern: Pattern) -> Saved {
+  record = palletprint.encode(pattern)
+  Saved { fingerprint: key.fingerprint(record), record }
+}
+
+// Returns none if what was saved is damaged. The key has to be the one that it was saved with.
+fn load(key: Key, saved: Saved) -> Pattern? {
+  if key.fingerprint(saved.record) != saved.fingerprint { return none }
+  palletprint.decode(saved.record) catch _ { none }
+}
+
+fn main() {
+  Console.print("{checked_size(1200, 70_000) is none}")  // true
+  pallet = checked_size(1200, 800) else return Log.line("the pallet's size is out of range")
+  carton = checked_size(400, 300) else return Log.line("the carton's size is out of range")
+  placements: List<Placement> = [Placement { x: 0, y: 0, orientation: :lengthwise }]
+  pattern = Pattern { pallet, carton, placements }
+
+  key = Key.of(Random.bytes(16)) else panic("16 bytes make a key")
+  var saved = save(key, pattern)
+  Console.print("{load(key, saved) == pattern}")  // true
+
+  // One flipped bit moves the carton. `decode` can't tell, but `load` can.
+  saved.record[12] ^= 2
+  Console.print("{palletprint.decode(saved.record).placements[0].x}")  // 1
+  Console.print("{load(key, saved) is none}")  // true
+}
+```
 
 ## Calls
 Sizes and positions are in cells, whose size you choose. A side is 1 to 65,535 cells. A placement names the carton's cell that's nearest to (0, 0), with x along the pallet's length.
@@ -158,13 +201,14 @@ The claims are in palletprint.stet, proofs/laws.stet, library.stet and fingerpri
 - That comparing a million cartons and grouping 100,000 patterns are quick. test/large_nearness.stet allows each a minute.
 - That grouping takes under 10 s for 100,000 layers that differ only in which cartons are turned, 100 to a pallet, and for Crowd's 30,000 at tolerances up to 2. test/grouping_speed.stet tries the libraries under "Speed", and test/grouping_kinds.stet draws others like them.
 - That no job under "Memory" takes more than its first table says to allow. test/readme_memory.sh measures each.
+- That the examples above print what they say, and that `load` notices each flipped bit of an eight-carton record. test/readme_examples.sh runs them.
 - That a program which has a `Key` or a `Library` can't read, print, compare or serialize the key. test/key_stays_secret.sh expects the compiler to refuse each of those, and fails if the key's module offers a new call.
 - That no memory is set aside for a record's cartons if it's too short for its count, or is refused as `:too_many_cartons`.
 
 As a check on the claims themselves, the tests also compare the package with a slow model that tries every pairing and every slide, with records and fingerprints that were worked out separately, and with the example in SipHash's paper.
 
 ## What's checked at run time
-That a side is 1 to 65,535 is checked in your code, where it builds a `Rectangle`, and it panics there if not. So pass a size that came from outside through `Side.of(n)`, which returns none instead.
+That a side is 1 to 65,535 is checked in your code, where it builds a `Rectangle`, and it panics there if not. So pass a size that came from outside through `Side.of(n)`, which returns none instead, as "Data from outside" shows.
 
 ## Speed
 All times were measured on one core of a virtual machine with an AMD EPYC (Zen 5) processor, in programs made by `stet build`. They took up to half as long again when its host was busy, and grouping many patterns on one pallet took up to three times as long.
