@@ -240,8 +240,9 @@ Grouping skips the leaders that have some carton far from where a pattern has it
 | Crowd, with 30,000 layers | 11 s at 5, 30 s at 10 |
 | The same, but each carton is only up to 4 cells off the grid | 0.1 s at 0, 18 s at 1 |
 | 100,000 grids of 99 cartons, 100 to a pallet, with three in the last rows moved by 3 cells | 1.2 s at 0, 9 s at 1 |
+| 60,000 layers of two cartons on a pallet 65,535 long, each with another gap between them | 6 s at 0 |
 
-Anyone who can submit patterns can build such a library for any tolerance above 0. So limit how many patterns may share a pallet, carton and number of cartons, and how many cartons a layer may have.
+The last shows a milder case, which slows even tolerance 0: one carton takes tens of thousands of places along a line. Anyone who can submit patterns can build such libraries. So limit how many patterns may share a pallet, carton and number of cartons, and how many cartons a layer may have.
 
 ## Memory
 These are bytes for each carton, at the peak of a process that does just one job, and not counting the layer that it's given. They're from bench/memory.stet, on x86-64 Linux, with a shuffled square of 31 × 29 cartons on the largest pallet. They vary with how the allocator rounds sizes up, so set your limits by the last column.

@@ -1,7 +1,7 @@
 // Times comparing, searching and grouping at the largest sizes that planners need, and where
 // grouping is slowest. It takes a few minutes.
 
-import palletprint { Library, Pattern, compare, decode }
+import palletprint { Library, Pattern, Placement, Rectangle, compare, decode }
 import ./layers {
   crowd, crowded_library, grid, library_of, million, on_pallets, triples_from, turned_layer,
 }
@@ -33,6 +33,15 @@ fn nudged_layer(moved: [Int]) -> Pattern {
   layer
 }
 
+// Two cartons on a very long pallet, with a gap between them.
+fn spread_pair(gap: Int) -> Pattern {
+  Pattern {
+    pallet: Rectangle { length: 65_535, width: 800 },
+    carton: Rectangle { length: 200, width: 200 },
+    placements: [0, 200 + gap].map(x => Placement { x, y: 0, orientation: :lengthwise }),
+  }
+}
+
 fn main() {
   report_comparison("a million cartons", million(0, 0), million(3, 5))
   shuffled = grid((65_535, 65_535), (32, 32), :lengthwise)
@@ -54,4 +63,5 @@ fn main() {
   report_library("on one pallet, out by 4", library_of(crowd(30_000, 4)), [0, 1])
   nudged = on_pallets(triples_from(77).map(choice => nudged_layer(choice)), 1000)
   report_library("with three nudged", nudged, [0, 1])
+  report_library("of two cartons", library_of(List.filled_by(60_000, spread_pair)), [0])
 }
