@@ -1,8 +1,5 @@
 # Notes
 
-## Open questions
-1. Which margin gets the spare cell, when centering can't make two margins equal? The ticket doesn't say. Always rounding one way would give a layer and its flip different centered records, against rule 1, so the canonical order decides, as the last rule below says. Planners will save these records, so any other choice should be made soon.
-
 ## Rules that must always hold
 1. A pattern gives the same bytes, and so the same fingerprint, however it's flipped or turned half around, and in whatever order its cartons are listed.
 2. Different patterns never give the same bytes, and are never merged, even if their fingerprints collide.

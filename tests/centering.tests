@@ -66,6 +66,17 @@ test "a spare cell goes the same way, however the layer is flipped" {
   expect encode_centered(model.slid(layer, 2, 0)) != encode(model.slid(layer, 2, 0))
 }
 
+test "a centered layer that's moved by a cell gets another id, and grouping finds the two" {
+  layer = Pattern { ..everyday([along(273, 213), across(648, 213)]), carton: size(375, 280) }
+  record = encode_centered(layer)
+  expect decode(record) == Pattern { ..layer, placements: [along(272, 212), across(647, 212)] }
+
+  var library = Library.new(key_from(0))
+  expect library.add(layer) == :added(0)
+  expect library.add_record(record) == :added(1)
+  expect library.group(0) == [[0, 1]]
+}
+
 test "centering matches the model, wherever the layer is drawn" (sketch: Sketch) {
   record = model.packed(model.centered(sketch.legal()))
   for drawing in model.every_drawing(sketch.legal()) { expect encode_centered(drawing) == record }
