@@ -56,46 +56,35 @@ pub fn Leaders.candidates(self, version: Layout, limit: u16) -> List<Size> {
   }
 
   points = points_of(version)
-  var found = List<Size>(), reached: List<Size> = [0], done = 0
   slack = 2 * Int(limit)
+  var found = List<Size>(), reached: List<Size> = [0], done: Size = 0
 
-  // This ends, since it goes down a level at a time, and a fork's place is at least its depth.
-  spec var depth = 0, level_end = 1
-  while done < reached.size {
-    invariant 0 <= done <= level_end <= reached.size and reached[0] == 0 and depth >= 0
-    invariant done < level_end or done == reached.size
+  // Each pass goes down a level. The loops here and in `add` are counted, since an importer's
+  // `must terminate` can't use claims to see that they end.
+  for depth in 0..@forks.size {
+    invariant done <= reached.size and reached.first() == 0
     invariant every index in found { index < @all.size }
     invariant every at in reached { at < @forks.size }
-    invariant every i in done..reached.size { reached[i] >= depth + Int(i >= level_end) }
+    invariant every i in done..reached.size { reached[i] >= depth }
     invariant every i in 0..done {
       @forks[reached[i]].is_followed(version, slack, reached, found)
     }
 
-    decreases (@forks.size - depth, level_end - done)
-
-    fork = @forks[reached[done]]
-    own = gap(points, fork.landmark)
-    spec (reached_before, found_before) = (reached, found)
-    for choice, branch in fork.branches {
-      invariant reached.size >= reached_before.size
-        and reached[..reached_before.size] == reached_before
-      invariant every index in found_before { found.has(index) }
+    level_end = reached.size
+    if done == level_end { break }
+    for place in done..level_end {
+      invariant level_end <= reached.size and reached.first() == 0
       invariant every index in found { index < @all.size }
-      invariant every i in reached_before.size..reached.size { depth < reached[i] < @forks.size }
-      invariant every earlier in fork.branches[..choice] {
-        if earlier.takes(own, slack) { earlier.target.is_in(reached, found) }
+      invariant every at in reached { at < @forks.size }
+      invariant every i in place..reached.size { reached[i] >= depth + Int(i >= level_end) }
+      invariant every i in 0..place {
+        @forks[reached[i]].is_followed(version, slack, reached, found)
       }
 
-      if not branch.takes(own, slack) { continue }
-      match branch.target {
-        :leader(index) => found.push(index)
-        :fork(next) => reached.push(next)
-      }
+      @forks[reached[place]].follow(points, slack, edit reached, edit found)
     }
 
-    done += 1
-    spec depth += Int(done == level_end)
-    spec level_end = if done == level_end { reached.size } else { level_end }
+    done = level_end
   }
 
   prove every index, leader in @all {
@@ -116,11 +105,11 @@ pub fn Leaders.add(edit self, take leader: Leader, limit: u16) {
 
   points = points_of(leader.layout)
   var at: Size = 0
-  while @forks[at].branch_for(points) is some(choice)
-      and @forks[at].branches[choice].target is :fork(next) {
+  for _ in 0..@forks.size {
     invariant gets_to(@forks, at, leader.layout)
-    decreases @forks.size - at
 
+    choice = @forks[at].branch_for(points) else break
+    :fork(next) = @forks[at].branches[choice].target else break
     at = next
   }
 
@@ -152,6 +141,38 @@ pub fn Leaders.add(edit self, take leader: Leader, limit: u16) {
   }
 
   @all.push(leader)
+}
+
+// Adds the target of each branch that's within the slack of a layout's gap to one of the lists.
+fn Fork.follow(
+  self,
+  points: [Point],
+  slack: Size,
+  edit reached: List<Size>,
+  edit found: List<Size>,
+) {
+  claim reached.size >= (old reached).size and reached[..(old reached).size] == old reached
+  claim every i in (old reached).size..reached.size {
+    any branch in @branches { branch.target == :fork(reached[i]) }
+  }
+
+  claim every index in old found { found.has(index) }
+  claim every index in found {
+    (old found).has(index) or any branch in @branches { branch.target == :leader(index) }
+  }
+
+  claim every branch in @branches {
+    if branch.takes(gap(points, @landmark), slack) { branch.target.is_in(reached, found) }
+  }
+
+  own = gap(points, @landmark)
+  for branch in @branches {
+    if not branch.takes(own, slack) { continue }
+    match branch.target {
+      :leader(index) => found.push(index)
+      :fork(next) => reached.push(next)
+    }
+  }
 }
 
 fn Fork.branch_for(self, points: [Point]) -> Size? {

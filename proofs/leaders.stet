@@ -24,13 +24,14 @@ spec fn Fork.sends(self, layout: Layout, target: Target) -> Bool {
 }
 
 // Whether a layout can get from the root to this fork.
-spec fn gets_to(forks: [Fork], at: Size, layout: Layout) -> Bool {
+spec fn gets_to(forks: [Fork], at: Int, layout: Layout) -> Bool {
   decreases at
 
-  at < forks.size
-    and (at == 0 or any parent in 0..at {
-      forks[parent].sends(layout, :fork(at)) and gets_to(forks, parent, layout)
-    })
+  0 <= at < forks.size
+    and (at == 0
+      or Size.of(at) is some(place) and any parent in 0..at {
+        forks[parent].sends(layout, :fork(place)) and gets_to(forks, parent, layout)
+      })
 }
 
 // Whether a leader's layout can get from the root to that leader.
@@ -100,8 +101,8 @@ spec fn keeps_up(forks: [Fork], reached: [Size], found: [Size], layout: Layout) 
   }
 }
 
-proof fn fork_is_reached(forks: [Fork], reached: [Size], found: [Size], layout: Layout, at: Size) {
-  require keeps_up(forks, reached, found, layout)
+proof fn fork_is_reached(forks: [Fork], reached: [Size], found: [Size], layout: Layout, at: Int) {
+  require keeps_up(forks, reached, found, layout), at >= 0
 
   claim if gets_to(forks, at, layout) { reached.has(at) }
 
@@ -159,8 +160,8 @@ spec fn keeps_forks(before: [Fork], after: [Fork]) -> Bool {
   }
 }
 
-proof fn path_stays(before: [Fork], after: [Fork], at: Size, layout: Layout) {
-  require keeps_forks(before, after)
+proof fn path_stays(before: [Fork], after: [Fork], at: Int, layout: Layout) {
+  require keeps_forks(before, after), at >= 0
 
   claim if gets_to(before, at, layout) { gets_to(after, at, layout) }
 

@@ -17,7 +17,11 @@ grep -v '^must ' palletprint.stet > "$package/palletprint.stet"
 cd "$user"
 mkdir src
 cp "$package/package.stet" .
-stet add "$package" warehouse/palletprint
+stet add "$package" warehouse/palletprint > added 2>&1 || { cat added; exit 1; }
+
+# Such a loop would stop the release of an importer that says `must terminate`.
+if grep 'may not terminate' added; then exit 1; fi
+
 awk '/^```stet/ { file = "example" ++n; next } /^```/ { file = "" } file { print > file }' "$readme"
 
 # Each `Console.print` runs once, in order. A line that has no comment may print anything.
