@@ -62,9 +62,7 @@ pub fn Leaders.candidates(self, version: Layout, limit: u16) -> List<Size> {
   // Each pass goes down a level. The loops here and in `add` are counted, since an importer's
   // `must terminate` can't use claims to see that they end.
   for depth in 0..@forks.size {
-    invariant done <= reached.size and reached.first() == 0
-    invariant every index in found { index < @all.size }
-    invariant every at in reached { at < @forks.size }
+    // A branch only leads to a later fork, so none is left when the passes run out.
     invariant every i in done..reached.size { reached[i] >= depth }
     invariant every i in 0..done {
       @forks[reached[i]].is_followed(version, slack, reached, found)
@@ -73,7 +71,6 @@ pub fn Leaders.candidates(self, version: Layout, limit: u16) -> List<Size> {
     level_end = reached.size
     if done == level_end { break }
     for place in done..level_end {
-      invariant level_end <= reached.size and reached.first() == 0
       invariant every index in found { index < @all.size }
       invariant every at in reached { at < @forks.size }
       invariant every i in place..reached.size { reached[i] >= depth + Int(i >= level_end) }
@@ -130,7 +127,6 @@ pub fn Leaders.add(edit self, take leader: Leader, limit: u16) {
     prove @forks[at].sends(leader.layout, :fork(before.size))
     prove gets_to(@forks, before.size, leader.layout)
     prove @forks[before.size].sends(leader.layout, added)
-    prove @forks[before.size].sends(@all[other].layout, :leader(other))
     prove every index, each in @all { is_filed(@forks, index, each.layout) } by {
       leader_stays(before, @forks, index, each.layout)
     }

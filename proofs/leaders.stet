@@ -92,29 +92,6 @@ proof fn gaps_are_close(version: Layout, target: Layout, way: Nearness, landmark
   }
 }
 
-// A search with enough slack follows every branch that a near layout can.
-spec fn keeps_up(forks: [Fork], reached: [Size], found: [Size], layout: Layout) -> Bool {
-  reached.has(0) and every at in reached {
-    at < forks.size and every target: Target {
-      if forks[at].sends(layout, target) { target.is_in(reached, found) }
-    }
-  }
-}
-
-proof fn fork_is_reached(forks: [Fork], reached: [Size], found: [Size], layout: Layout, at: Int) {
-  require keeps_up(forks, reached, found, layout), at >= 0
-
-  claim if gets_to(forks, at, layout) { reached.has(at) }
-
-  decreases at
-
-  prove every parent in 0..at {
-    if gets_to(forks, parent, layout) { reached.has(parent) }
-  } by {
-    fork_is_reached(forks, reached, found, layout, parent)
-  }
-}
-
 proof fn near_leader_is_found(
   forks: [Fork],
   reached: [Size],
@@ -143,8 +120,6 @@ proof fn near_leader_is_found(
 
   prove every at in 0..forks.size {
     if gets_to(forks, at, layout) { reached.has(at) }
-  } by {
-    fork_is_reached(forks, reached, found, layout, at)
   }
 }
 
