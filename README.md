@@ -199,7 +199,7 @@ The claims are in palletprint.stet, proofs/laws.stet, library.stet and fingerpri
 ## What's only tested
 - The words of each refusal.
 - That comparing a million cartons and grouping 100,000 patterns are quick. test/large_nearness.stet allows each a minute.
-- That grouping takes under 10 s for 100,000 layers that differ only in which cartons are turned, 100 to a pallet, and for Crowd's 30,000 at tolerances up to 2. test/grouping_speed.stet tries the libraries under "Speed", and test/grouping_kinds.stet draws others like them.
+- That grouping takes under 10 s for 100,000 layers that differ only in which cartons are turned, 100 to a pallet, and for Crowd's 30,000 at tolerances up to 2. test/grouping_speed.stet tries Turned and Crowd, which "Speed" describes. test/grouping_kinds.stet draws others like them, and holds 5,000 turned layers to the same pace.
 - That no job under "Memory" takes more than its first table says to allow. test/readme_memory.sh measures each.
 - That the examples above print what they say, and that `load` notices each flipped bit of an eight-carton record. test/readme_examples.sh runs them.
 - That a program which has a `Key` or a `Library` can't read, print, compare or serialize the key. test/key_stays_secret.sh expects the compiler to refuse each of those, and fails if the key's module offers a new call.
@@ -233,7 +233,7 @@ The rest are from bench/nearness.stet. Comparing two layers of a million cartons
 | Crowd, with 90,000 layers | 0.35 s at 0, 3.5 s at 1, 11 s at 2 | 160 ms |
 
 ### Where grouping is slow
-Grouping skips the leaders that have some carton far from where a pattern has it. So it's slow if many patterns share a pallet, carton and number of cartons, and aren't within the tolerance of each other, but no carton's place varies by more than about six times the tolerance. Each is then compared with most of the leaders, so the time grows with the square of how many share those, and with the number of cartons.
+Grouping can only skip the leaders that have some carton far from where a pattern has it. So it's slow if many patterns share a pallet, carton and number of cartons, and aren't within the tolerance of each other, but no carton's place varies by more than about six times the tolerance. Each is then compared with most of the leaders, so the time grows with the square of how many share those, and with the number of cartons.
 
 | Library | Group, by tolerance |
 |-|-|
