@@ -1,5 +1,5 @@
-// A slow, plain version of the package, written from SPEC.md and NOTES.md. It calls none of the
-// package's code.
+// A slow, plain version of the package, written from SPEC.md, README.md and NOTES.md. It calls none
+// of the package's code.
 
 import palletprint { Cell, Match, Nearness, Pattern, Placement, Rectangle, Slide, Symmetry }
 
