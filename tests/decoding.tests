@@ -1,6 +1,7 @@
+import codec
 import palletprint { Cell, Pattern, decode, encode }
 import ./model
-import ./samples { Sketch, Sprawl, across, along, size, small }
+import ./samples { Sketch, Sprawl, across, along, library_of, size, small }
 
 fn two_cartons() -> List<u8> {
   [8, 0, 5, 0, 3, 0, 2, 0, 2, 0, 0, 0, 0b01_000000, 0b0000_0110]
@@ -47,6 +48,13 @@ test "a full pallet reads back, and one more carton is too many" {
 
   crowded = Pattern { ..full, placements: [along(0, 0)] + placements }
   expect decode(model.packed(crowded)) fails :too_many_cartons
+}
+
+test "a record with a carton for each cell at which one could start doesn't have too many" {
+  record = (try codec.from_hex("08000500030002001c000000")) + List.filled(21, u8(0))
+  var library = library_of([])
+  expect library.add_record(record) fails :illegal(:overlap(Cell { x: 0, y: 0 }))
+  expect library.records.is_empty()
 }
 
 test "each unused bit is refused" {

@@ -1,8 +1,8 @@
-import palletprint { Library, Pattern, decode }
+import palletprint { Library, Pattern, compare, decode, is_same }
 import ./model
 import ./samples {
-  along, centered, corner, everyday, family, far, gapped, key_from, library_of, pair, size,
-  two_families,
+  across, along, centered, corner, everyday, family, far, gapped, key_from, library_of, near, pair,
+  size, two_families,
 }
 
 fn pairs(xs: [Int]) -> Library { library_of(xs.map(pair)) }
@@ -38,6 +38,49 @@ test "groups are in order of their leaders, whatever their sizes and whenever th
 test "a negative tolerance doesn't even group layers that were only slid" {
   expect library_of([corner, centered]).group(0) == [[0, 1]]
   expect library_of([corner, centered]).group(-1) == []
+}
+
+test "a layer and its quarter turn, pallet and all, have nothing to do with each other" {
+  layer = everyday([along(0, 0)])
+  turned = Pattern { ..everyday([across(0, 0)]), pallet: size(800, 1200) }
+  expect not is_same(layer, turned) and compare(layer, turned) is none
+
+  var library = library_of([])
+  expect library.add(layer) == :added(0)
+  expect library.add(turned) == :added(1)
+  expect library.group(1000) == []
+}
+
+test "two members of a group needn't be within the tolerance of each other" {
+  library = pairs([388, 380, 396])
+  expect library.group(4) == [[0, 1, 2]]
+  expect library.group(3) == []
+  expect compare(pair(380), pair(396)) == near(8, :unchanged, 8, 0)
+}
+
+test "empty layers are merged if their cartons are the same size, and otherwise aren't grouped" {
+  var library = library_of([])
+  expect library.add(Pattern { ..everyday([]), carton: size(380, 280) }) == :added(0)
+  expect library.add(Pattern { ..everyday([]), carton: size(280, 380) }) == :duplicate(0)
+  expect library.add(Pattern { ..everyday([]), carton: size(380, 281) }) == :added(1)
+  expect library.group(1000) == []
+}
+
+test "cartons at opposite corners of the largest pallet are grouped by how they lie" {
+  others = [
+    along(65_526, 65_527),
+    across(65_527, 65_526),
+    along(65_524, 65_527),
+    across(65_527, 65_524),
+    along(65_523, 65_527),
+  ]
+
+  library = library_of(others.map(other => {
+    Pattern { pallet: size(65_535, 65_535), carton: size(9, 8), placements: [along(0, 0), other] }
+  }))
+
+  expect library.records.size == 5 and library.group(0) == []
+  expect library.group(each(1, 1000)) == [[0, 2], [1, 3]]
 }
 
 test "an empty library has no groups" { expect library_of([]).group(5) == [] }

@@ -1,6 +1,6 @@
-import palletprint { Cell, Pattern, validate }
+import palletprint { Cell, Pattern, is_same, validate }
 import ./model
-import ./samples { Sketch, across, along, size, small }
+import ./samples { Sketch, across, along, library_of, size, small }
 
 test "cartons may touch each other and the pallet's edges" {
   expect validate(small([along(0, 0), along(3, 0), across(6, 0), along(5, 3)])) succeeds
@@ -30,6 +30,14 @@ test "cartons that cross are refused, though neither has a corner in the other" 
   }
 
   expect validate(cross) fails :overlap(Cell { x: 2, y: 2 })
+}
+
+test "a stray carton is named before an overlap, and the first pattern before the second" {
+  a = small([along(0, 0), along(2, 1)])
+  b = small(a.placements + [along(6, 0)])
+  expect library_of([]).find(b) fails :off_pallet(2)
+  expect is_same(a, b) fails :overlap(Cell { x: 2, y: 1 })
+  expect is_same(b, a) fails :off_pallet(2)
 }
 
 fn expect_same_verdict_as_model(pattern: Pattern) {

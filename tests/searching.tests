@@ -1,7 +1,8 @@
 import palletprint { Match, Pattern, compare, decode }
 import ./model
 import ./samples {
-  centered, corner, everyday, far, gapped, library_of, near, pair, size, two_families,
+  across, along, centered, corner, everyday, far, gapped, library_of, near, pair, size,
+  two_families,
 }
 
 test "a search lists the nearest first, and then the shortest slide" {
@@ -29,6 +30,16 @@ test "a match leads to the decoded record, and not to the version that was added
 test "no tolerance finds a pattern that isn't near" {
   library = library_of([pair(519), Pattern { ..pair(380), pallet: size(1200, 1000) }, pair(518)])
   expect library.search(pair(380), Int.max_value()).map(each => each.id) == [2]
+}
+
+test "a search needs the same carton and count, whichever side is called the carton's length" {
+  two = everyday([along(0, 0), across(380, 0)])
+  three = everyday(two.placements + [along(0, 280)])
+  library = library_of([two, three, Pattern { ..two, carton: size(380, 281) }])
+  wanted = Pattern { ..everyday([along(530, 420), across(814, 520)]), carton: size(280, 380) }
+  expect library.records.size == 3
+  expect library.search(wanted, 1000) == [Match { id: 0, nearness: near(2, :half_turn, -8, 0) }]
+  expect library.search(wanted, 1) == []
 }
 
 test "an empty layer finds its like, unless the tolerance is negative" {
