@@ -4,17 +4,10 @@
 import palletprint { Library, Pattern, Placement, Rectangle }
 import random { Rng }
 import ../bench/layers { crowd, library_of, on_pallets }
-import ../bench/usage { processor_time }
+import ./support/checks { timed_groups }
 
 fn check_quick(name: Str, library: Library, tolerances: [Int], limit: Duration) {
-  for tolerance in tolerances {
-    start = processor_time()
-    _ = library.group(tolerance)
-    time = processor_time() - start
-    if time > limit {
-      panic("grouping {name} at tolerance {tolerance} took {time}, of {limit}")
-    }
-  }
+  for tolerance in tolerances { _ = timed_groups(name, library, tolerance, limit) }
 }
 
 // Picks `count` of the numbers below `total`, which are either in a run or scattered.

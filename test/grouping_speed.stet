@@ -2,20 +2,14 @@
 
 import palletprint { Library, Match, Nearness, Pattern, Placement, Slide, compare }
 import ../bench/layers { crowd, library_of, on_pallets, triples_from, turned_layer }
+import ./support/checks { check, timed_groups }
 
 // This is the owner's limit, for 100,000 patterns at 100 to a pallet or 30,000 on one.
 const time_limit = 10s
 
-fn check(holds: Bool, what: Str) {
-  if not holds { panic("it isn't true that {what}") }
-}
-
 fn check_groups(name: Str, library: Library, tolerance: Int, expected: [List<Size>]) {
-  start = Clock.monotonic()
-  groups = library.group(tolerance)
-  time = Clock.monotonic() - start
+  groups = timed_groups(name, library, tolerance, time_limit)
   check(groups == expected, "{name} has the right groups at tolerance {tolerance}")
-  check(time < time_limit, "grouping {name} at tolerance {tolerance} is quick: it took {time}")
 }
 
 fn end_for_end(distance: Int, x: Int) -> Nearness {

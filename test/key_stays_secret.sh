@@ -15,20 +15,7 @@ if [ "$offered" != "$expected" ]; then
 fi
 
 # The rest is tried from another project, since a package can do more with its own types.
-package=$(mktemp -d)
-user=$(mktemp -d)
-trap 'rm -rf "$package" "$user"' EXIT
-
-# The `must` lines have no bearing on privacy, and would make `stet add` repeat a minute of proofs.
-mkdir "$package/proofs"
-cp ./*.stet "$package"
-cp proofs/*.stet "$package/proofs"
-grep -v '^must ' palletprint.stet > "$package/palletprint.stet"
-
-cd "$user"
-mkdir src
-cp "$package/package.stet" .
-stet add "$package" warehouse/palletprint
+. test/support/importer.sh
 
 compiles() {
   cat > src/main.stet <<END

@@ -3,10 +3,7 @@
 
 import palletprint { Pattern, Placement, decode, encode, encode_centered }
 import ../bench/layers { grid, million }
-
-fn check(holds: Bool, what: Str) {
-  if not holds { panic("it isn't true that {what}") }
-}
+import ./support/checks { check }
 
 // The pattern's cartons have to be lengthwise.
 fn check_layer(take pattern: Pattern) {

@@ -2,33 +2,27 @@
 
 import palletprint { Nearness, Placement, Slide, compare, decode }
 import ../bench/layers { crowded_library, million }
+import ./support/checks { check, timed, timed_groups }
 
 // Each of these takes a few seconds at most. The limit leaves room for a busy machine, and still
 // catches a change that compares every pair of cartons or of patterns.
 const time_limit = 60s
-
-fn check(holds: Bool, what: Str) {
-  if not holds { panic("it isn't true that {what}") }
-}
 
 fn check_comparing() {
   first = million(0, 0)
   var second = million(3, 5)
   second.placements[999_999] = Placement { x: 63_943, y: 63_941, orientation: :lengthwise }
 
-  start = Clock.monotonic()
+  found = timed("comparing", time_limit, () => compare(first, second))
   expected = Nearness { distance: 2, symmetry: :unchanged, slide: Slide { x: 5, y: 3 } }
-  check(compare(first, second) == expected, "one carton in a million sets the distance")
-  check(Clock.monotonic() - start < time_limit, "comparing is quick")
+  check(found == expected, "one carton in a million sets the distance")
 }
 
 fn check_grouping() {
   library = crowded_library(11, 9, 2)
   check(library.records.size == 100_000, "the library is full")
 
-  start = Clock.monotonic()
-  groups = library.group(3)
-  check(Clock.monotonic() - start < time_limit, "grouping is quick")
+  groups = timed_groups("the library", library, 3, time_limit)
   check(groups.size > 1000, "many patterns are grouped")
   for group in groups {
     leader = decode(library.records[group[0]])

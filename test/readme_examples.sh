@@ -4,20 +4,7 @@
 set -eu
 
 readme=$PWD/README.md
-package=$(mktemp -d)
-user=$(mktemp -d)
-trap 'rm -rf "$package" "$user"' EXIT
-
-# The `must` lines would make `stet add` repeat the proofs.
-mkdir "$package/proofs"
-cp ./*.stet "$package"
-cp proofs/*.stet "$package/proofs"
-grep -v '^must ' palletprint.stet > "$package/palletprint.stet"
-
-cd "$user"
-mkdir src
-cp "$package/package.stet" .
-stet add "$package" warehouse/palletprint > added 2>&1 || { cat added; exit 1; }
+. test/support/importer.sh
 
 # Such a loop would stop the release of an importer that says `must terminate`.
 if grep 'may not terminate' added; then exit 1; fi
