@@ -108,7 +108,7 @@ pub spec fn is_best(a: Pattern, b: Pattern, way: Nearness) -> Bool {
 }
 
 // Matches are listed by distance, then by length of slide, then by id.
-pub spec fn is_listed_before(a: Match, b: Match) -> Bool {
+pub spec fn ranks_before(a: Match, b: Match) -> Bool {
   (first, second) = (a.nearness, b.nearness)
   if first.distance != second.distance { return first.distance < second.distance }
   if slide_length(first.slide) != slide_length(second.slide) {

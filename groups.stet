@@ -8,7 +8,7 @@ import ./distance {
 import ./leaders { Leader, Leaders }
 import ./nearness { Versions, fit, fits, limit_for }
 import ./palletprint { Nearness, Pattern, Symmetry, decode, read_accepted }
-import ./record { header_of }
+import ./record { header_bytes }
 
 // Returns the id of each record's leader, which is its own if it leads.
 pub fn choose_leaders(records: [List<u8>], tolerance: Int) -> List<Size> {
@@ -22,7 +22,7 @@ pub fn choose_leaders(records: [List<u8>], tolerance: Int) -> List<Size> {
   var chosen = copy all_ids
   prove every i in 0..held.size {
     every j in 0..held.size {
-      if are_comparable(held[i], held[j]) { header_of(records[i]) == header_of(records[j]) }
+      if are_comparable(held[i], held[j]) { header_bytes(records[i]) == header_bytes(records[j]) }
     }
   } by {
     palletprint.comparable_records_share_header(records[i], records[j])
@@ -30,19 +30,19 @@ pub fn choose_leaders(records: [List<u8>], tolerance: Int) -> List<Size> {
 
   // Only patterns with the same header can be near. Taking them together keeps their leaders in the
   // processor's cache.
-  by_header = all_ids.group_by(id => header_of(records[id]))
+  by_header = all_ids.group_by(id => header_bytes(records[id]))
   for header, ids in by_header {
     invariant chosen.size == held.size
     invariant every id in 0..held.size {
-      if _rest.has(header_of(records[id])) {
+      if _rest.has(header_bytes(records[id])) {
         chosen[id] == id
       } else {
         is_placed(held, tolerance, chosen, id)
       }
     }
 
-    prove ids == all_ids.filter(id => header_of(records[id]) == header)
-    prove every id in 0..held.size { ids.has(id) == (header_of(records[id]) == header) }
+    prove ids == all_ids.filter(id => header_bytes(records[id]) == header)
+    prove every id in 0..held.size { ids.has(id) == (header_bytes(records[id]) == header) }
     prove every id in ids { id < held.size and chosen[id] == id }
     prove every i in 0..ids.size {
       every j in 0..i { ids[j] < ids[i] }
@@ -154,7 +154,7 @@ fn nearest(
   var best: Size? = none, least = tolerance
   for turn, symmetry in Symmetry.all {
     // The best so far really is that near, and no symmetry so far has let another beat it.
-    invariant is_within(versions, leaders.all, tolerance, best, least)
+    invariant winner_is_reached(versions, leaders.all, tolerance, best, least)
     invariant every leader in leaders.all {
       every earlier in 0..turn {
         cannot_win(versions, Symmetry.all[earlier], leader, best, least)

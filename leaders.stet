@@ -28,10 +28,10 @@ const max_gap = 1 << 20
 type Gap = i32 where 0 <= it <= max_gap
 
 // A place in `Leaders.all`, or in `Leaders.forks`.
-type Target = leader(Size) | fork(Size)
+type Node = leader(Size) | fork(Size)
 
 // The leaders that a branch leads to have gaps from `low` to `high`.
-data Branch { low: i32, high: i32, target: Target }
+data Branch { low: i32, high: i32, child: Node }
 data Fork { landmark: Point, branches: List<Branch> }
 
 // The first fork is the root.
@@ -106,20 +106,20 @@ pub fn Leaders.add(edit self, take leader: Leader, limit: u16) {
     invariant gets_to(@forks, at, leader.layout)
 
     choice = @forks[at].branch_for(points) else break
-    :fork(next) = @forks[at].branches[choice].target else break
+    :fork(next) = @forks[at].branches[choice].child else break
     at = next
   }
 
   spec before = @forks
-  added = Target.leader(@all.size)
+  added = Node.leader(@all.size)
 
   // If its branch ends at a leader that it can be told from, a new fork takes that one's place.
   if @forks[at].branch_for(points) is some(choice)
-      and @forks[at].branches[choice].target is :leader(other)
+      and @forks[at].branches[choice].child is :leader(other)
       and landmark_between(leader.layout, @all[other].layout, limit) is some(landmark) {
     ours = Branch.around(gap(points, landmark), limit, added)
     theirs = Branch.around(gap(points_of(@all[other].layout), landmark), limit, :leader(other))
-    @forks[at].branches[choice].target = :fork(@forks.size)
+    @forks[at].branches[choice].child = :fork(@forks.size)
     @forks.push(Fork { landmark, branches: [ours, theirs] })
 
     // Both leaders now go through the new fork, and the others go as they did.
@@ -139,7 +139,7 @@ pub fn Leaders.add(edit self, take leader: Leader, limit: u16) {
   @all.push(leader)
 }
 
-// Adds the target of each branch that's within the slack of a layout's gap to one of the lists.
+// Adds the child of each branch that's within the slack of a layout's gap to one of the lists.
 fn Fork.follow(
   self,
   points: [Point],
@@ -149,22 +149,22 @@ fn Fork.follow(
 ) {
   claim reached.size >= (old reached).size and reached[..(old reached).size] == old reached
   claim every i in (old reached).size..reached.size {
-    any branch in @branches { branch.target == :fork(reached[i]) }
+    any branch in @branches { branch.child == :fork(reached[i]) }
   }
 
   claim every index in old found { found.has(index) }
   claim every index in found {
-    (old found).has(index) or any branch in @branches { branch.target == :leader(index) }
+    (old found).has(index) or any branch in @branches { branch.child == :leader(index) }
   }
 
   claim every branch in @branches {
-    if branch.takes(gap(points, @landmark), slack) { branch.target.is_in(reached, found) }
+    if branch.takes(gap(points, @landmark), slack) { branch.child.is_in(reached, found) }
   }
 
   own = gap(points, @landmark)
   for branch in @branches {
     if not branch.takes(own, slack) { continue }
-    match branch.target {
+    match branch.child {
       :leader(index) => found.push(index)
       :fork(next) => reached.push(next)
     }
@@ -181,8 +181,8 @@ fn Fork.branch_for(self, points: [Point]) -> Size? {
 }
 
 // Narrower branches would rule out a few more leaders, but there would be more to follow.
-fn Branch.around(middle: Gap, limit: u16, target: Target) -> Branch {
-  Branch { low: middle - limit / 2, high: middle + limit / 2, target }
+fn Branch.around(middle: Gap, limit: u16, child: Node) -> Branch {
+  Branch { low: middle - limit / 2, high: middle + limit / 2, child }
 }
 
 fn Branch.takes(self, own: Gap, slack: Size) -> Bool { @low - slack <= own <= @high + slack }

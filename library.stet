@@ -2,7 +2,7 @@
 
 import ./codes { Frame }
 import ./damage
-import ./distance { are_within, is_best, is_listed_before }
+import ./distance { are_within, is_best, ranks_before }
 import ./groups
 import ./layout { Layout }
 import ./meaning { is_legal, is_true_of }
@@ -10,7 +10,7 @@ import ./nearness { Versions, sort_matches }
 import ./palletprint {
   Damaged, Illegal, Key, Match, Pattern, decode, encode, legal_codes, read_accepted,
 }
-import ./record { header_of }
+import ./record { header_bytes }
 
 // A pattern's id is its position in `records`, and never changes.
 pub type Library { key: Key, pub readonly records: List<List<u8>>, index: Map<u64, List<Size>> }
@@ -135,7 +135,7 @@ pub fn Library.search(self, pattern: Pattern, tolerance: Int) -> List<Match> fai
   claim if succeeds {
     every i in 0..result.size {
       every j in 0..i {
-        result[j].id != result[i].id and is_listed_before(result[j], result[i])
+        result[j].id != result[i].id and ranks_before(result[j], result[i])
       }
     }
   }
@@ -164,7 +164,7 @@ pub fn Library.search(self, pattern: Pattern, tolerance: Int) -> List<Match> fai
     }
 
     proof palletprint.comparable_records_share_header(bytes, wanted)
-    if header_of(bytes) != header_of(wanted) { continue }
+    if header_bytes(bytes) != header_bytes(wanted) { continue }
     (frame, stored) = read_accepted(bytes)
     target = Layout.new(frame, stored, :unchanged)
     prove target.shows(decode(bytes), :unchanged)

@@ -107,7 +107,7 @@ pub fn sort_matches(edit matches: List<Match>) {
   claim is_permutation(matches, old matches)
   claim every i in 0..matches.size {
     every j in 0..i {
-      matches[j].id != matches[i].id and distance.is_listed_before(matches[j], matches[i])
+      matches[j].id != matches[i].id and distance.ranks_before(matches[j], matches[i])
     }
   }
 

@@ -183,7 +183,7 @@ pub fn unpack(bytes: [u8]) -> (Frame, List<Code>) fails Damaged {
 }
 
 // Returns the bytes that hold a record's sizes and its number of cartons.
-pub fn header_of(bytes: [u8]) -> [u8] { bytes.first_items(header_size) }
+pub fn header_bytes(bytes: [u8]) -> [u8] { bytes.first_items(header_size) }
 
 fn side_at(bytes: [u8], at: Size) -> Side fails Damaged {
   require at + 2 <= bytes.size

@@ -4,7 +4,7 @@ part of groups
 
 // Whether the best leader so far is within the least distance so far, which starts as the
 // tolerance.
-spec fn is_within(
+spec fn winner_is_reached(
   versions: Versions,
   leaders: [Leader],
   tolerance: Int,
@@ -48,7 +48,7 @@ proof fn winner_has_best_way(
   least: Int,
 ) {
   require id < held.size, versions.are_of(held[id]), are_shown(held, leaders)
-  require is_within(versions, leaders, tolerance, best, least)
+  require winner_is_reached(versions, leaders, tolerance, best, least)
   require every leader in leaders {
     every symmetry: Symmetry { cannot_win(versions, symmetry, leader, best, least) }
   }

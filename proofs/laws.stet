@@ -220,7 +220,7 @@ internal proof fn comparable_records_share_header(a: [u8], b: [u8]) {
   require decode(a) succeeds, decode(b) succeeds
 
   claim if distance.are_comparable(decode(a), decode(b)) {
-    record.header_of(a) == record.header_of(b)
+    record.header_bytes(a) == record.header_bytes(b)
   }
 
   (frame, first) = read_record(a)

@@ -8,7 +8,7 @@ spec fn gap_of(layout: Layout, landmark: Point) -> Gap { gap(points_of(layout), 
 spec fn is_tree(forks: [Fork], count: Int) -> Bool {
   forks.size > 0 and every at, fork in forks {
     every branch in fork.branches {
-      match branch.target {
+      match branch.child {
         :leader(index) => index < count
         :fork(next) => at < next < forks.size
       }
@@ -16,10 +16,10 @@ spec fn is_tree(forks: [Fork], count: Int) -> Bool {
   }
 }
 
-// Whether the fork has a branch to the target that takes the layout's gap.
-spec fn Fork.sends(self, layout: Layout, target: Target) -> Bool {
+// Whether the fork has a branch to this child that takes the layout's gap.
+spec fn Fork.sends(self, layout: Layout, child: Node) -> Bool {
   any branch in @branches {
-    branch.target == target and branch.takes(gap_of(layout, @landmark), 0)
+    branch.child == child and branch.takes(gap_of(layout, @landmark), 0)
   }
 }
 
@@ -41,8 +41,8 @@ spec fn is_filed(forks: [Fork], index: Size, layout: Layout) -> Bool {
   }
 }
 
-// Whether a search has come to the target.
-spec fn Target.is_in(self, reached: [Size], found: [Size]) -> Bool {
+// Whether a search has come to this node.
+spec fn Node.is_in(self, reached: [Size], found: [Size]) -> Bool {
   match self {
     :leader(index) => found.has(index)
     :fork(at) => reached.has(at)
@@ -58,7 +58,7 @@ spec fn Fork.is_followed(
   found: [Size],
 ) -> Bool {
   every branch in @branches {
-    if branch.takes(gap_of(version, @landmark), slack) { branch.target.is_in(reached, found) }
+    if branch.takes(gap_of(version, @landmark), slack) { branch.child.is_in(reached, found) }
   }
 }
 
@@ -111,8 +111,8 @@ proof fn near_leader_is_found(
   claim found.has(index)
 
   prove every at in reached {
-    every target: Target {
-      if forks[at].sends(layout, target) { target.is_in(reached, found) }
+    every child: Node {
+      if forks[at].sends(layout, child) { child.is_in(reached, found) }
     }
   } by {
     gaps_are_close(version, layout, way, forks[at].landmark)
@@ -130,7 +130,7 @@ spec fn keeps_forks(before: [Fork], after: [Fork]) -> Bool {
     after[at].landmark == fork.landmark
       and fork.branches.size <= after[at].branches.size
       and every choice, branch in fork.branches {
-        branch.target is :leader(_) or after[at].branches[choice] == branch
+        branch.child is :leader(_) or after[at].branches[choice] == branch
       }
   }
 }

@@ -170,5 +170,5 @@ pub proof fn spelling_follows_format(bytes: [u8], frame: Frame, codes: [Code]) {
 pub proof fn sizes_decide_header(a: [u8], b: [u8], frame: Frame, first: [Code], second: [Code]) {
   require spells(a, frame, first), spells(b, frame, second), first.size == second.size
 
-  claim header_of(a) == header_of(b)
+  claim header_bytes(a) == header_bytes(b)
 }

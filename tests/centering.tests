@@ -1,15 +1,15 @@
 import palletprint { Illegal, Library, Pattern, compare, decode, encode, encode_centered }
 import ./model
 import ./samples {
-  Sketch, Sprawl, across, along, centered, corner, crosswise_grid, everyday, family, gapped,
-  key_from, pair, size, small,
+  Sketch, Sprawl, across, along, corner, crosswise_grid, everyday, family, gapped, key_from, middle,
+  pair, size, small,
 }
 
-const shifted = crosswise_grid([7, 287, 567, 847], [33, 413])
+const off_center = crosswise_grid([7, 287, 567, 847], [33, 413])
 
 test "a layer gives one centered record wherever it's drawn, and only if that's asked for" {
-  expect encode_centered(each(corner, shifted, centered)) == encode(centered)
-  expect encode(corner) != encode(centered)
+  expect encode_centered(each(corner, off_center, middle)) == encode(middle)
+  expect encode(corner) != encode(middle)
 }
 
 test "the gaps between cartons stay" {
@@ -39,9 +39,9 @@ test "an illegal pattern is refused, even if a slide would bring it onto the pal
 test "a library merges the centered records of one layer" {
   var library = Library.new(key_from(0))
   expect library.add_record(encode_centered(corner)) == :added(0)
-  expect library.add_record(encode_centered(shifted)) == :duplicate(0)
+  expect library.add_record(encode_centered(off_center)) == :duplicate(0)
   expect library.add_record(encode_centered(gapped)) == :added(1)
-  expect library.find(centered) == 0
+  expect library.find(middle) == 0
   expect library.find(corner) is none
 }
 

@@ -1,12 +1,12 @@
 import palletprint { Pattern, compare, encode, is_same }
 import ./model
 import ./samples {
-  Sprawl, across, along, centered, corner, everyday, family, far, gapped, near, pair, size,
+  Sprawl, across, along, corner, everyday, family, far, gapped, middle, near, pair, size,
 }
 
 test "a layer that was only slid is at distance 0, but isn't the same pattern" {
-  expect compare(corner, centered) == near(0, :unchanged, 40, 20)
-  expect not is_same(corner, centered) and encode(corner) != encode(centered)
+  expect compare(corner, middle) == near(0, :unchanged, 40, 20)
+  expect not is_same(corner, middle) and encode(corner) != encode(middle)
 }
 
 test "a shorter slide wins over an earlier symmetry" {

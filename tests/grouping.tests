@@ -1,7 +1,7 @@
 import palletprint { Library, Pattern, compare, decode, is_same }
 import ./model
 import ./samples {
-  across, along, centered, corner, everyday, family, far, gapped, key_from, library_of, near, pair,
+  across, along, corner, everyday, family, far, gapped, key_from, library_of, middle, near, pair,
   size, two_families,
 }
 
@@ -31,13 +31,13 @@ test "no tolerance groups patterns that aren't near" {
 
 test "groups are in order of their leaders, whatever their sizes and whenever they're joined" {
   wider = [pair(380), pair(382)].map(each => Pattern { ..each, pallet: size(1200, 1000) })
-  library = library_of([pair(600), corner, wider[0], pair(380), wider[1], pair(382), centered])
+  library = library_of([pair(600), corner, wider[0], pair(380), wider[1], pair(382), middle])
   expect library.group(1) == [[1, 6], [2, 4], [3, 5]]
 }
 
 test "a negative tolerance doesn't even group layers that were only slid" {
-  expect library_of([corner, centered]).group(0) == [[0, 1]]
-  expect library_of([corner, centered]).group(-1) == []
+  expect library_of([corner, middle]).group(0) == [[0, 1]]
+  expect library_of([corner, middle]).group(-1) == []
 }
 
 test "a layer and its quarter turn, pallet and all, have nothing to do with each other" {
@@ -86,7 +86,7 @@ test "cartons at opposite corners of the largest pallet are grouped by how they 
 test "an empty library has no groups" { expect library_of([]).group(5) == [] }
 
 test "near patterns keep their own ids, records and fingerprints" {
-  var library = library_of([gapped, centered, corner])
+  var library = library_of([gapped, middle, corner])
   records = copy library.records
   expect library.group(3) == [[0, 1, 2]] and library.search(far, 3).size == 3
   expect library.records == records and library.add(far) == :duplicate(2)

@@ -75,7 +75,7 @@ pub fn crosswise_grid(xs: [Int], ys: [Int]) -> Pattern {
 }
 
 pub const corner = crosswise_grid([0, 280, 560, 840], [0, 380])
-pub const centered = crosswise_grid([40, 320, 600, 880], [20, 400])
+pub const middle = crosswise_grid([40, 320, 600, 880], [20, 400])
 pub const far = crosswise_grid([80, 360, 640, 920], [40, 420])
 pub const gapped = crosswise_grid([0, 282, 564, 846], [0, 382])
 

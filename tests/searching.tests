@@ -1,12 +1,11 @@
 import palletprint { Match, Pattern, compare, decode }
 import ./model
 import ./samples {
-  across, along, centered, corner, everyday, far, gapped, library_of, near, pair, size,
-  two_families,
+  across, along, corner, everyday, far, gapped, library_of, middle, near, pair, size, two_families,
 }
 
 test "a search lists the nearest first, and then the shortest slide" {
-  library = library_of([gapped, centered, corner])
+  library = library_of([gapped, middle, corner])
   expected: List<Match> = [
     Match { id: 2, nearness: near(0, :half_turn, 0, 0) },
     Match { id: 1, nearness: near(0, :unchanged, -40, -20) },
