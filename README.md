@@ -222,14 +222,17 @@ These are from bench/main.stet.
 | 4.2 million cartons on the largest pallet | 17 MB | 0.13 s | 0.15 s | 0.09 s | 6 ms |
 | 65,534 cartons of 65,535 × 1, the slowest shape to check for overlaps | 270 KB | 0.23 s | 0.23 s | 0.23 s | 0.1 ms |
 
-The rest are from bench/nearness.stet. Comparing two layers of a million cartons took 0.4 s, and two of 4.2 million took 0.9 s.
+The rest are from bench/nearness.stet. Comparing two layers of a million cartons took 0.4 s, and two of 4.2 million took 0.9 s. Searching and grouping were timed on these libraries:
+- **Astray** has 100,000 layers, 100 to a pallet. Each is a grid with one carton well out of place.
+- **Turned** has 100,000 grids of 99 cartons, 100 to a pallet. They differ only in which three cartons are crosswise, and those are in the first, middle or last rows.
+- **Crowd** has all its layers on one pallet. Each has 15 cartons, which are up to 30 cells off a grid.
 
 | Library | Group, by tolerance | Search |
 |-|-|-:|
-| 100,000 grids of 15 cartons with one astray, 100 to a pallet | 0.2 to 0.3 s at 0, 1, 3 or 1,000 | 1 ms |
-| The same, with 99 cartons | 1 to 2.2 s at 0, 1, 3 or 1,000 | 2 to 3 ms |
-| Turned: 100,000 grids of 99 cartons, 100 to a pallet, with three crosswise in the first, middle or last rows | 0.9 to 1.3 s at 0, 5 or 1,000 | 2 ms |
-| Crowd: 30,000 layers of 15 cartons on one pallet, each carton up to 30 cells off a grid | 0.1 s at 0, 0.5 s at 1, 1.2 s at 2 | 50 ms |
+| Astray, with 15 cartons | 0.2 to 0.3 s at 0, 1, 3 or 1,000 | 1 ms |
+| Astray, with 99 cartons | 1 to 2.2 s at 0, 1, 3 or 1,000 | 2 to 3 ms |
+| Turned | 0.9 to 1.3 s at 0, 5 or 1,000 | 2 ms |
+| Crowd, with 30,000 layers | 0.1 s at 0, 0.5 s at 1, 1.2 s at 2 | 50 ms |
 | Crowd, with 90,000 layers | 0.35 s at 0, 3.5 s at 1, 11 s at 2 | 160 ms |
 
 ### Where grouping is slow
@@ -238,11 +241,11 @@ Grouping can only skip the leaders that have some carton far from where a patter
 | Library | Group, by tolerance |
 |-|-|
 | Crowd, with 30,000 layers | 11 s at 5, 30 s at 10 |
-| The same, but each carton is only up to 4 cells off the grid | 0.1 s at 0, 18 s at 1 |
-| 100,000 grids of 99 cartons, 100 to a pallet, with three in the last rows moved by 3 cells | 1.2 s at 0, 9 s at 1 |
-| 60,000 layers of two cartons on a pallet 65,535 long, each with another gap between them | 6 s at 0 |
+| Tight, which is the same, but with each carton only up to 4 cells off the grid | 0.1 s at 0, 18 s at 1 |
+| Nudged, which has 100,000 grids of 99 cartons, 100 to a pallet, with three in the last rows moved by 3 cells | 1.2 s at 0, 9 s at 1 |
+| Spread, which has 60,000 layers of two cartons on a pallet 65,535 long, each with another gap between them | 6 s at 0 |
 
-The last shows a milder case, which slows even tolerance 0: one carton takes tens of thousands of places along a line. Anyone who can submit patterns can build such libraries. So limit how many patterns may share a pallet, carton and number of cartons, and how many cartons a layer may have.
+Spread shows a milder case, which slows even tolerance 0: one carton takes tens of thousands of places along a line. Anyone who can submit patterns can build such libraries. So limit how many patterns may share a pallet, carton and number of cartons, and how many cartons a layer may have.
 
 ## Memory
 These are bytes for each carton, at the peak of a process that does just one job, and not counting the layer that it's given. They're from bench/memory.stet, on x86-64 Linux, with a shuffled square of 31 × 29 cartons on the largest pallet. They vary with how the allocator rounds sizes up, so set your limits by the last column.

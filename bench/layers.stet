@@ -1,4 +1,4 @@
-// Makes layers of any size.
+// Makes layers of any size, and the libraries that README.md describes under "Speed".
 
 import palletprint { Key, Library, Orientation, Pattern, Placement, Rectangle, Side }
 import random
@@ -33,11 +33,11 @@ pub fn million(x: Int, y: Int) -> Pattern {
   }
 }
 
-// Makes 100 patterns for each of 1,000 pallets, with the pallets in turns. Each is a grid whose
-// cartons are out by up to `jitter` cells, apart from one that's out by 12 or more. So at a
-// tolerance of `jitter` most are leaders, and it takes that one carton to tell, under every
+// Makes Astray, which has 100 patterns for each of 1,000 pallets, with the pallets in turns. Each
+// is a grid whose cartons are out by up to `jitter` cells, apart from one that's out by 12 or more.
+// So at a tolerance of `jitter` most are leaders, and it takes that one carton to tell, under every
 // symmetry.
-pub fn crowded_library(columns: Int, rows: Int, jitter: Int) -> Library {
+pub fn astray_library(columns: Int, rows: Int, jitter: Int) -> Library {
   var library = library_of([])
   var rng = random.new(1)
   (x_pitch, y_pitch) = (1200 / columns, 800 / rows)
@@ -97,6 +97,11 @@ pub fn triples_from(first: Int) -> List<List<Int>> {
   choices
 }
 
+// Makes Turned, whose crosswise cartons are among the 22 that start with `first`.
+pub fn turned_library(first: Int) -> Library {
+  on_pallets(triples_from(first).map(choice => turned_layer(choice)), 1000)
+}
+
 // Adds all the layers on their own pallet, and then on one that's a cell longer, and so on.
 pub fn on_pallets(layers: [Pattern], pallets: Int) -> Library {
   var library = library_of([])
@@ -110,7 +115,8 @@ pub fn on_pallets(layers: [Pattern], pallets: Int) -> Library {
   library
 }
 
-// Layers of 15 cartons of 200 × 230 on 1200 × 800, each up to `jitter` cells off a grid in x and y.
+// Crowd's layers, which have 15 cartons of 200 × 230 on 1200 × 800. Each carton is up to `jitter`
+// cells off a grid in x and y.
 pub fn crowd(count: Int, jitter: Int = 30) -> List<Pattern> {
   var draw = 1, layers = List<Pattern>()
   for _ in 0..count {

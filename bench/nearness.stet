@@ -1,9 +1,11 @@
 // Times comparing, searching and grouping at the largest sizes that planners need, and where
-// grouping is slowest. It takes a few minutes.
+// grouping is slowest. The libraries have the names that README.md gives them. It takes a few
+// minutes.
 
 import palletprint { Library, Pattern, Placement, Rectangle, compare, decode }
 import ./layers {
-  crowd, crowded_library, grid, library_of, million, on_pallets, triples_from, turned_layer,
+  astray_library, crowd, grid, library_of, million, on_pallets, triples_from, turned_layer,
+  turned_library,
 }
 
 fn report_comparison(name: Str, a: Pattern, b: Pattern) {
@@ -13,7 +15,7 @@ fn report_comparison(name: Str, a: Pattern, b: Pattern) {
 }
 
 fn report_library(name: Str, library: Library, tolerances: [Int]) {
-  Console.print("{library.records.size} patterns {name}")
+  Console.print("{name}: {library.records.size.with_commas()} patterns")
   for tolerance in tolerances {
     start = Clock.monotonic()
     groups = library.group(tolerance)
@@ -26,14 +28,15 @@ fn report_library(name: Str, library: Library, tolerances: [Int]) {
   Console.print("  search: {Clock.monotonic() - start}, {matches.size} found")
 }
 
-// Turned's grid, but these cartons are moved 3 cells across the pallet, and none is turned.
+// One of Nudged's layers. It has Turned's grid, but these cartons are moved 3 cells across the
+// pallet, and none is turned.
 fn nudged_layer(moved: [Int]) -> Pattern {
   var layer = turned_layer([])
   for k in moved { layer.placements[k].y += 3 }
   layer
 }
 
-// Two cartons on a very long pallet, with a gap between them.
+// One of Spread's layers, which has two cartons on a very long pallet, with a gap between them.
 fn spread_pair(gap: Int) -> Pattern {
   Pattern {
     pallet: Rectangle { length: 65_535, width: 800 },
@@ -45,23 +48,23 @@ fn spread_pair(gap: Int) -> Pattern {
 fn main() {
   report_comparison("a million cartons", million(0, 0), million(3, 5))
   shuffled = grid((65_535, 65_535), (32, 32), :lengthwise)
-  report_comparison("4.2 million, shuffled", shuffled, shuffled)
+  report_comparison("4.2 million cartons", shuffled, shuffled)
   for jitter in [0, 2] {
     for (columns, rows) in [(5, 3), (11, 9)] {
-      library = crowded_library(columns, rows, jitter)
-      report_library("of {columns * rows} cartons, out by {jitter}", library, [0, jitter + 1, 1000])
+      name = "Astray, with {columns * rows} cartons that are up to {jitter} cells off the grid"
+      library = astray_library(columns, rows, jitter)
+      report_library(name, library, [0, jitter + 1, 1000])
     }
   }
 
-  for first in [0, 38, 77] {
-    library = on_pallets(triples_from(first).map(choice => turned_layer(choice)), 1000)
-    report_library("with three turned from {first} on", library, [0, 5, 1000])
+  for (rows, first) in [("first", 0), ("middle", 38), ("last", 77)] {
+    report_library("Turned, in the {rows} rows", turned_library(first), [0, 5, 1000])
   }
 
-  report_library("on one pallet", library_of(crowd(30_000)), [0, 1, 2, 5, 10])
-  report_library("on one pallet", library_of(crowd(90_000)), [0, 1, 2])
-  report_library("on one pallet, out by 4", library_of(crowd(30_000, 4)), [0, 1])
+  report_library("Crowd", library_of(crowd(30_000)), [0, 1, 2, 5, 10])
+  report_library("Crowd", library_of(crowd(90_000)), [0, 1, 2])
+  report_library("Tight", library_of(crowd(30_000, 4)), [0, 1])
   nudged = on_pallets(triples_from(77).map(choice => nudged_layer(choice)), 1000)
-  report_library("with three nudged", nudged, [0, 1])
-  report_library("of two cartons", library_of(List.filled_by(60_000, spread_pair)), [0])
+  report_library("Nudged", nudged, [0, 1])
+  report_library("Spread", library_of(List.filled_by(60_000, spread_pair)), [0])
 }

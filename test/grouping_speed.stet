@@ -1,7 +1,7 @@
 // Groups libraries whose layers are much alike, with the built package. Each has to be quick.
 
 import palletprint { Library, Match, Nearness, Pattern, Placement, Slide, compare }
-import ../bench/layers { crowd, library_of, on_pallets, triples_from, turned_layer }
+import ../bench/layers { crowd, library_of, turned_layer, turned_library }
 import ./support/checks { check, timed_groups }
 
 // This is the owner's limit, for 100,000 patterns at 100 to a pallet or 30,000 on one.
@@ -20,7 +20,7 @@ fn check_turned() {
   found = compare(turned_layer([77, 81, 87]), turned_layer([77, 83, 87]))
   check(found == end_for_end(3, -52), "two of Turned's layers are near")
 
-  library = on_pallets(triples_from(77).map(choice => turned_layer(choice)), 1000)
+  library = turned_library(77)
   check(library.records.size == 100_000, "Turned is full")
   check_groups("Turned", library, 0, [])
   pairs: List<List<Size>> = List.filled_by(1000, i => [100 * i + 62, 100 * i + 93])

@@ -1,7 +1,7 @@
 // Compares layers of a million cartons, and groups 100,000 patterns, with the built package.
 
 import palletprint { Nearness, Placement, Slide, compare, decode }
-import ../bench/layers { crowded_library, million }
+import ../bench/layers { astray_library, million }
 import ./support/checks { check, timed, timed_groups }
 
 // Each of these takes a few seconds at most. The limit leaves room for a busy machine, and still
@@ -19,10 +19,10 @@ fn check_comparing() {
 }
 
 fn check_grouping() {
-  library = crowded_library(11, 9, 2)
-  check(library.records.size == 100_000, "the library is full")
+  library = astray_library(11, 9, 2)
+  check(library.records.size == 100_000, "Astray is full")
 
-  groups = timed_groups("the library", library, 3, time_limit)
+  groups = timed_groups("Astray", library, 3, time_limit)
   check(groups.size > 1000, "many patterns are grouped")
   for group in groups {
     leader = decode(library.records[group[0]])
