@@ -40,6 +40,24 @@ pub spec fn can_pair(a: [Footprint], b: [Footprint], slide: Slide, error: Int) -
   any pairing: Pairing { is_pairing(a, b, pairing.partners, slide, error) }
 }
 
+// Like `can_pair`, but it doesn't say that the partners differ. If the cartons are spaced, they do.
+pub spec fn all_have_partners(a: [Footprint], b: [Footprint], slide: Slide, error: Int) -> Bool {
+  a.size == b.size and every carton in a {
+    any partner in b { is_close(carton, partner, slide, error) }
+  }
+}
+
+// Whether every two cartons start at least `side` apart, in x or in y.
+pub spec fn are_spaced(cartons: [Footprint], side: Int) -> Bool {
+  every i in 0..cartons.size {
+    every j in 0..i { start_apart(cartons[i], cartons[j], side) }
+  }
+}
+
+spec fn start_apart(a: Footprint, b: Footprint, side: Int) -> Bool {
+  not (-side < a.x_start - b.x_start < side and -side < a.y_start - b.y_start < side)
+}
+
 pub spec fn shorter_side(pattern: Pattern) -> Int {
   min(pattern.carton.length, pattern.carton.width)
 }

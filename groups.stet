@@ -58,7 +58,7 @@ pub fn choose_leaders(records: [List<u8>], tolerance: Int) -> List<Size> {
         is_placed(held, tolerance, chosen, id)
       }
     } by {
-      distance.place_stays(held, tolerance, before, chosen, id)
+      place_stays(held, tolerance, before, chosen, id)
     }
   }
 
@@ -204,7 +204,7 @@ pub fn gather(chosen: [Size]) -> List<List<Size>> {
     groups[leader].push(id)
   }
 
-  proof distance.small_groups_drop_out(
+  proof small_groups_drop_out(
     groups,
     range_list(0, chosen.size).map(leader => members_of(chosen, leader)),
   )

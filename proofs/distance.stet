@@ -1,25 +1,7 @@
 // Cartons that don't overlap can't share a partner, so a pairing needs no more than that each
-// carton has one. From that follow the laws of distance, and some facts about groups.
+// carton has one. From that follow the laws of distance.
 
 part of distance
-
-// Whether every two cartons start at least `side` apart, in x or in y.
-pub spec fn are_spaced(cartons: [Footprint], side: Int) -> Bool {
-  every i in 0..cartons.size {
-    every j in 0..i { start_apart(cartons[i], cartons[j], side) }
-  }
-}
-
-pub spec fn start_apart(a: Footprint, b: Footprint, side: Int) -> Bool {
-  not (-side < a.x_start - b.x_start < side and -side < a.y_start - b.y_start < side)
-}
-
-// Like `can_pair`, but it doesn't say that the partners differ.
-pub spec fn all_have_partners(a: [Footprint], b: [Footprint], slide: Slide, error: Int) -> Bool {
-  a.size == b.size and every carton in a {
-    any partner in b { is_close(carton, partner, slide, error) }
-  }
-}
 
 spec fn partner_of(carton: Footprint, b: [Footprint], slide: Slide, error: Int) -> Int {
   b.find_where(partner => is_close(carton, partner, slide, error)) else 0
@@ -243,29 +225,5 @@ pub proof fn no_distance_exactly_if_one_layer(a: Pattern, b: Pattern) {
         slide: Slide { x: move.x, y: move.y },
       })
     }
-  }
-}
-
-// A pattern's place depends only on the choices up to its own, for patterns that could be near it.
-pub proof fn place_stays(held: [Pattern], tolerance: Int, before: [Size], after: [Size], id: Int) {
-  require 0 <= id < held.size, before.size == held.size, after.size == held.size
-  require is_placed(held, tolerance, before, id)
-  require every other in 0..id + 1 {
-    if are_comparable(held[id], held[other]) { before[other] == after[other] }
-  }
-
-  claim is_placed(held, tolerance, after, id)
-}
-
-// A proof's lists of ids have another type than the code's, but they're filtered alike.
-pub proof fn small_groups_drop_out(groups: [List<Size>], members: [[Int]]) {
-  require groups == members
-
-  claim groups.filter(group => group.size >= 2) == members.filter(group => group.size >= 2)
-
-  decreases groups.size
-
-  if groups.size > 0 {
-    small_groups_drop_out(groups[..groups.size - 1], members[..groups.size - 1])
   }
 }

@@ -1,4 +1,5 @@
-// Why trying the leaders a symmetry at a time, in any order, finds the nearest.
+// Why trying the leaders a symmetry at a time, in any order, finds the nearest, and why taking
+// the patterns a header at a time gives the same groups as taking them in order of id.
 
 part of groups
 
@@ -89,5 +90,29 @@ proof fn winner_has_best_way(
       found = versions.nearness_to(leader.layout, 65_535)
       prove found is some(way) and is_best(held[id], held[winner], way) and way.distance == least
     }
+  }
+}
+
+// A pattern's place depends only on the choices up to its own, for patterns that could be near it.
+proof fn place_stays(held: [Pattern], tolerance: Int, before: [Size], after: [Size], id: Int) {
+  require 0 <= id < held.size, before.size == held.size, after.size == held.size
+  require is_placed(held, tolerance, before, id)
+  require every other in 0..id + 1 {
+    if are_comparable(held[id], held[other]) { before[other] == after[other] }
+  }
+
+  claim is_placed(held, tolerance, after, id)
+}
+
+// A proof's lists of ids have another type than the code's, but they're filtered alike.
+proof fn small_groups_drop_out(groups: [List<Size>], members: [[Int]]) {
+  require groups == members
+
+  claim groups.filter(group => group.size >= 2) == members.filter(group => group.size >= 2)
+
+  decreases groups.size
+
+  if groups.size > 0 {
+    small_groups_drop_out(groups[..groups.size - 1], members[..groups.size - 1])
   }
 }

@@ -2,18 +2,6 @@
 
 part of margins
 
-// A symmetry, and then a slide.
-pub spec data Move { symmetry: Symmetry, x: Int, y: Int }
-
-pub spec fn leads_to(pallet: Rectangle, a: [Footprint], move: Move, b: [Footprint]) -> Bool {
-  is_permutation(all_slid(all_moved(pallet, a, move.symmetry), move.x, move.y), b)
-}
-
-// Whether some move turns the cartons of `a` into those of `b`, in any order.
-pub spec fn are_one_layer(pallet: Rectangle, a: [Footprint], b: [Footprint]) -> Bool {
-  any move: Move { leads_to(pallet, a, move, b) }
-}
-
 pub proof fn outline_slides(cartons: [Footprint], x: Int, y: Int) {
   require cartons.size > 0
 
