@@ -10,7 +10,7 @@ part proofs/centering
 import ./codes { Code, Frame, x_of, x_step, y_of, y_step }
 import ./margins { Move, all_slid, are_one_layer, is_centered, is_outline, leads_to, outline }
 import ./meaning { Footprint, all_moved, none_overlap }
-import ./pattern { Rectangle, Symmetry }
+import ./pattern { Rectangle, Slide, Symmetry }
 import ./symmetry { is_canonical, is_tidy }
 
 // How many cells lie between a layer and an edge of its pallet.
@@ -53,11 +53,12 @@ pub fn center(frame: Frame, sorted: [Code]) -> List<Code> {
   }
 
   trimmed = Frame { ..frame, pallet }
-  slid = slide_all(trimmed, sorted, ends.slide(), sides.slide())
-  proof slid_codes_are_tidy(frame, trimmed, sorted, ends.slide(), sides.slide(), slid)
+  slide = Slide { x: ends.slide(), y: sides.slide() }
+  slid = slide_all(trimmed, sorted, slide)
+  proof slid_codes_are_tidy(frame, trimmed, sorted, slide, slid)
   least = symmetry.least_image(trimmed, slid)
-  proof margins.outline_slides(frame.footprints(sorted), ends.slide(), sides.slide())
-  proof trimming_keeps_the_layer(frame, trimmed, sorted, ends.slide(), sides.slide(), slid, least)
+  proof margins.outline_slides(frame.footprints(sorted), slide)
+  proof trimming_keeps_the_layer(frame, trimmed, sorted, slide, slid, least)
   proof least_on_trimmed_is_first(frame, trimmed, least)
   least
 }
@@ -87,21 +88,21 @@ fn margins_of(frame: Frame, codes: [Code]) -> (Margins, Margins) {
   (ends, sides)
 }
 
-fn slide_all(frame: Frame, codes: [Code], x: Int, y: Int) -> List<Code> {
-  proved require every code in codes { frame.footprint(code).slid(x, y).is_inside(frame.pallet) }
+fn slide_all(frame: Frame, codes: [Code], slide: Slide) -> List<Code> {
+  proved require every code in codes { frame.footprint(code).slid(slide).is_inside(frame.pallet) }
 
   claim result.size == codes.size
-    and every i in 0..codes.size { result[i] == codes[i] + y * y_step + x * x_step }
+    and every i in 0..codes.size { result[i] == codes[i] + slide.y * y_step + slide.x * x_step }
 
-  claim frame.footprints(result) == all_slid(frame.footprints(codes), x, y)
+  claim frame.footprints(result) == all_slid(frame.footprints(codes), slide)
 
-  codes.map(code => slide_one(frame, code, x, y))
+  codes.map(code => slide_one(frame, code, slide))
 }
 
-fn slide_one(frame: Frame, code: Code, x: Int, y: Int) -> Code {
-  proved require frame.footprint(code).slid(x, y).is_inside(frame.pallet)
+fn slide_one(frame: Frame, code: Code, slide: Slide) -> Code {
+  proved require frame.footprint(code).slid(slide).is_inside(frame.pallet)
 
-  claim frame.footprint(result) == frame.footprint(code).slid(x, y)
+  claim frame.footprint(result) == frame.footprint(code).slid(slide)
 
-  code + y * y_step + x * x_step
+  code + slide.y * y_step + slide.x * x_step
 }

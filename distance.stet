@@ -4,7 +4,7 @@
 part proofs/distance
 
 import ./margins { Move, all_slid, are_one_layer, leads_to }
-import ./meaning { Footprint, all_moved, are_alike, footprints, is_legal }
+import ./meaning { Footprint, all_moved, are_alike, footprints, is_legal, is_short }
 import ./pattern { Match, Nearness, Pattern, Slide, Symmetry }
 
 // Whether two cartons have one shape, and the slide brings the first within `error` of the second.
@@ -90,11 +90,6 @@ pub spec fn are_near(a: Pattern, b: Pattern) -> Bool {
 // Whether the patterns are near, at a distance of at most the tolerance.
 pub spec fn are_within(a: Pattern, b: Pattern, tolerance: Int) -> Bool {
   any way: Nearness { reaches(a, b, way) and way.distance <= tolerance }
-}
-
-// Whether a slide is no longer than the largest pallet.
-pub spec fn is_short(slide: Slide) -> Bool {
-  -65_535 <= slide.x <= 65_535 and -65_535 <= slide.y <= 65_535
 }
 
 pub spec fn slide_length(slide: Slide) -> Int { max(slide.x, -slide.x) + max(slide.y, -slide.y) }

@@ -3,18 +3,18 @@
 
 part proofs/margins
 
-import ./meaning { Footprint, all_moved }
+import ./meaning { Footprint, all_moved, is_short }
 import ./pattern { Rectangle, Slide, Symmetry }
 
-pub spec fn all_slid(cartons: [Footprint], x: Int, y: Int) -> [Footprint] {
-  cartons.map(carton => carton.slid(x, y))
+pub spec fn all_slid(cartons: [Footprint], slide: Slide) -> [Footprint] {
+  cartons.map(carton => carton.slid(slide))
 }
 
 // A symmetry, and then a slide.
-pub spec data Move { symmetry: Symmetry, x: Int, y: Int }
+pub spec data Move { symmetry: Symmetry, slide: Slide }
 
 pub spec fn leads_to(pallet: Rectangle, a: [Footprint], move: Move, b: [Footprint]) -> Bool {
-  is_permutation(all_slid(all_moved(pallet, a, move.symmetry), move.x, move.y), b)
+  is_permutation(all_slid(all_moved(pallet, a, move.symmetry), move.slide), b)
 }
 
 // Whether some move turns the cartons of `a` into those of `b`, in any order.
@@ -66,8 +66,7 @@ pub spec fn sides_differ_by(pallet: Rectangle, cartons: [Footprint]) -> Int {
 // Whether no slide would make either pair of margins more nearly equal.
 pub spec fn is_centered(pallet: Rectangle, cartons: [Footprint]) -> Bool {
   every slide: Slide {
-    ends_differ_by(pallet, cartons) <= ends_differ_by(pallet, all_slid(cartons, slide.x, slide.y))
-      and sides_differ_by(pallet, cartons)
-        <= sides_differ_by(pallet, all_slid(cartons, slide.x, slide.y))
+    ends_differ_by(pallet, cartons) <= ends_differ_by(pallet, all_slid(cartons, slide))
+      and sides_differ_by(pallet, cartons) <= sides_differ_by(pallet, all_slid(cartons, slide))
   }
 }

@@ -3,7 +3,7 @@
 
 part proofs/meaning
 
-import ./pattern { Cell, Illegal, Pattern, Placement, Rectangle, Symmetry }
+import ./pattern { Cell, Illegal, Pattern, Placement, Rectangle, Slide, Symmetry }
 
 // The cells that a carton covers, which are `x_start..x_end` by `y_start..y_end`.
 pub spec data Footprint { x_start: Int, x_end: Int, y_start: Int, y_end: Int }
@@ -81,8 +81,18 @@ pub spec fn Footprint.moved(self, pallet: Rectangle, symmetry: Symmetry) -> Foot
   }
 }
 
-pub spec fn Footprint.slid(self, x: Int, y: Int) -> Footprint {
-  Footprint { x_start: @x_start + x, x_end: @x_end + x, y_start: @y_start + y, y_end: @y_end + y }
+pub spec fn Footprint.slid(self, slide: Slide) -> Footprint {
+  Footprint {
+    x_start: @x_start + slide.x,
+    x_end: @x_end + slide.x,
+    y_start: @y_start + slide.y,
+    y_end: @y_end + slide.y,
+  }
+}
+
+// Whether a slide is no longer than the largest pallet.
+pub spec fn is_short(slide: Slide) -> Bool {
+  -65_535 <= slide.x <= 65_535 and -65_535 <= slide.y <= 65_535
 }
 
 pub spec fn all_moved(pallet: Rectangle, cartons: [Footprint], symmetry: Symmetry) -> [Footprint] {

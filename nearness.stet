@@ -10,10 +10,10 @@ part proofs/nearness
 
 import ./codes { Code, Frame }
 import ./distance {
-  all_have_partners, are_within, is_best, is_better, is_close, is_short, reaches, slide_length,
+  all_have_partners, are_within, is_best, is_better, is_close, reaches, slide_length,
 }
 import ./layout { Carton, Layout }
-import ./meaning { all_moved, footprints }
+import ./meaning { all_moved, footprints, is_short }
 import ./pattern { Match, Nearness, Pattern, Slide, Symmetry }
 
 // A layer under each of the four symmetries, ready to be compared with many others.

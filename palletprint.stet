@@ -116,7 +116,7 @@ pub fn compare(a: Pattern, b: Pattern) -> Nearness? fails Illegal {
 
   claim if succeeds {
     if result is some(found) {
-      distance.is_best(a, b, found) and distance.is_short(found.slide)
+      distance.is_best(a, b, found) and meaning.is_short(found.slide)
     } else {
       not distance.are_near(a, b)
     }

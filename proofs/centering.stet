@@ -30,40 +30,43 @@ proof fn slid_codes_are_tidy(
   frame: Frame,
   trimmed: Frame,
   sorted: [Code],
-  x: Int,
-  y: Int,
+  slide: Slide,
   slid: [Code],
 ) {
   require is_trimmed(frame, trimmed), is_tidy(frame, sorted), none_overlap(frame.footprints(sorted))
-  require every code in sorted { trimmed.footprint(code).slid(x, y).is_inside(trimmed.pallet) }
-  require slid == slide_all(trimmed, sorted, x, y)
+  require every code in sorted {
+    trimmed.footprint(code).slid(slide).is_inside(trimmed.pallet)
+  }
+
+  require slid == slide_all(trimmed, sorted, slide)
 
   claim is_tidy(trimmed, slid) and none_overlap(trimmed.footprints(slid))
-  claim trimmed.footprints(slid) == all_slid(frame.footprints(sorted), x, y)
+  claim trimmed.footprints(slid) == all_slid(frame.footprints(sorted), slide)
 
   codes.count_is_limited(trimmed, slid)
 }
 
 // A symmetry of the trimmed pallet is one of the whole pallet, and then a slide.
 spec fn untrimmed(frame: Frame, trimmed: Frame, symmetry: Symmetry) -> Move {
-  Move {
-    symmetry,
+  slide = Slide {
     x: if symmetry.reverses_x { trimmed.pallet.length - frame.pallet.length } else { 0 },
     y: if symmetry.reverses_y { trimmed.pallet.width - frame.pallet.width } else { 0 },
   }
+
+  Move { symmetry, slide }
 }
 
 proof fn trimming_keeps_the_layer(
   frame: Frame,
   trimmed: Frame,
   sorted: [Code],
-  x: Int,
-  y: Int,
+  slide: Slide,
   slid: [Code],
   least: [Code],
 ) {
   require is_trimmed(frame, trimmed), none_overlap(frame.footprints(sorted))
-  require trimmed.footprints(slid) == all_slid(frame.footprints(sorted), x, y)
+  require trimmed.footprints(slid) == all_slid(frame.footprints(sorted), slide)
+  require frame.holds(sorted), trimmed.holds(slid), trimmed.holds(least)
   require has_equal_margins(trimmed, slid), symmetry.is_version(trimmed, slid, least)
 
   claim are_one_layer(frame.pallet, frame.footprints(sorted), frame.footprints(least))
@@ -73,7 +76,7 @@ proof fn trimming_keeps_the_layer(
     (frame.footprints(sorted), trimmed.footprints(slid), frame.footprints(least))
   prove trimmed.footprints(least) == last
   prove all_moved(frame.pallet, first, :unchanged) == first
-  prove leads_to(frame.pallet, first, Move { symmetry: :unchanged, x, y }, between)
+  prove leads_to(frame.pallet, first, Move { symmetry: :unchanged, slide }, between)
   prove every flip: Symmetry {
     if is_permutation(all_moved(trimmed.pallet, between, flip), last) {
       leads_to(frame.pallet, between, untrimmed(frame, trimmed, flip), last)
@@ -81,7 +84,7 @@ proof fn trimming_keeps_the_layer(
     }
   } by {
     move = untrimmed(frame, trimmed, flip)
-    prove all_slid(all_moved(frame.pallet, between, flip), move.x, move.y)
+    prove all_slid(all_moved(frame.pallet, between, flip), move.slide)
       == all_moved(trimmed.pallet, between, flip)
     margins.outline_follows(frame.pallet, between, move, last)
   }
@@ -112,21 +115,22 @@ proof fn no_centered_version_is_earlier(
   prove trimmed.footprints(least) == ours
   margins.outline_follows(frame.pallet, ours, move, theirs)
   margins.centered_is_within_one(frame.pallet, theirs)
-  (x, y) = (
-    outline(ours).x_start - outline(theirs).x_start,
-    outline(ours).y_start - outline(theirs).y_start,
-  )
-  prove -1 <= x <= 0 and -1 <= y <= 0
-  prove outline(theirs).slid(x, y) == outline(ours)
-  back = slide_all(trimmed, other, x, y)
-  slid_codes_are_tidy(frame, trimmed, other, x, y, back)
-  moved = all_slid(all_moved(frame.pallet, ours, move.symmetry), move.x, move.y)
-  permutation_map(moved, theirs, carton => carton.slid(x, y))
-  prove all_slid(moved, x, y) == all_moved(trimmed.pallet, ours, move.symmetry)
+  slide = Slide {
+    x: outline(ours).x_start - outline(theirs).x_start,
+    y: outline(ours).y_start - outline(theirs).y_start,
+  }
+
+  prove -1 <= slide.x <= 0 and -1 <= slide.y <= 0
+  prove outline(theirs).slid(slide) == outline(ours)
+  back = slide_all(trimmed, other, slide)
+  slid_codes_are_tidy(frame, trimmed, other, slide, back)
+  moved = all_slid(all_moved(frame.pallet, ours, move.symmetry), move.slide)
+  permutation_map(moved, theirs, carton => carton.slid(slide))
+  prove all_slid(moved, slide) == all_moved(trimmed.pallet, ours, move.symmetry)
 
   // So it doesn't come before the least of those, and `other` doesn't come before it.
   prove not (back < least)
-  if x == 0 and y == 0 { prove back == other } else { prove back[0] < other[0] }
+  if slide.x == 0 and slide.y == 0 { prove back == other } else { prove back[0] < other[0] }
 }
 
 proof fn least_on_trimmed_is_first(frame: Frame, trimmed: Frame, least: [Code]) {

@@ -106,22 +106,18 @@ pub proof fn pairing_leaves_none(a: [Footprint], b: [Footprint], slide: Slide, e
   }
 }
 
-// The way back has the same symmetry. Its slide is the opposite one, in each direction that the
-// symmetry doesn't reverse already.
+spec fn move_of(way: Nearness) -> Move { Move { symmetry: way.symmetry, slide: way.slide } }
+
+// The reverse of a way's move leads back, with the same error.
 pub proof fn ways_reverse(a: Pattern, b: Pattern, way: Nearness) {
   require is_legal(b), reaches(a, b, way), is_short(way.slide)
 
   claim are_within(b, a, way.distance)
 
-  slide = Slide {
-    x: if way.symmetry.reverses_x { way.slide.x } else { -way.slide.x },
-    y: if way.symmetry.reverses_y { way.slide.y } else { -way.slide.y },
-  }
-
   moved_a = all_moved(a.pallet, footprints(a), way.symmetry)
   pairing_leaves_none(moved_a, footprints(b), way.slide, way.distance)
 
-  reaching_needs_only_partners(b, a, Nearness { ..way, slide })
+  reaching_needs_only_partners(b, a, Nearness { ..way, slide: move_of(way).reversed().slide })
 }
 
 // Another version of `a` reaches `b` by first undoing its own symmetry.
@@ -182,12 +178,10 @@ pub proof fn exact_ways_are_versions(a: Pattern, b: Pattern) {
 proof fn errorless_way_is_move(a: Pattern, b: Pattern, way: Nearness) {
   require is_legal(a), are_comparable(a, b), way.distance == 0
 
-  spec move = Move { symmetry: way.symmetry, x: way.slide.x, y: way.slide.y }
-
-  claim reaches(a, b, way) == leads_to(a.pallet, footprints(a), move, footprints(b))
+  claim reaches(a, b, way) == leads_to(a.pallet, footprints(a), move_of(way), footprints(b))
 
   moved = all_moved(a.pallet, footprints(a), way.symmetry)
-  slid = all_slid(moved, move.x, move.y)
+  slid = all_slid(moved, way.slide)
   reaching_needs_only_partners(a, b, way)
   if reaches(a, b, way) {
     members_make_permutation(slid, footprints(b), shorter_side(a))
@@ -214,16 +208,10 @@ pub proof fn no_distance_exactly_if_one_layer(a: Pattern, b: Pattern) {
       are_within(a, b, 0)
     }
   } by {
-    if a.placements.is_empty() {
-      errorless_way_is_move(a, b, exact(:unchanged))
-    } else {
-      // Both layers are on the pallet, so the slide is short.
-      margins.outline_follows(a.pallet, footprints(a), move, footprints(b))
-      errorless_way_is_move(a, b, Nearness {
-        distance: 0,
-        symmetry: move.symmetry,
-        slide: Slide { x: move.x, y: move.y },
-      })
-    }
+    errorless_way_is_move(a, b, Nearness {
+      distance: 0,
+      symmetry: move.symmetry,
+      slide: move.slide,
+    })
   }
 }
