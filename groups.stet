@@ -7,7 +7,9 @@ import ./distance {
 }
 import ./leaders { Leader, Leaders }
 import ./nearness { Versions, fit, fits, limit_for }
-import ./palletprint { Nearness, Pattern, Symmetry, decode, read_accepted }
+import ./palletprint { decode }
+import ./pattern { Nearness, Pattern, Symmetry }
+import ./reading { read_accepted }
 import ./record { header_bytes }
 
 // Returns the id of each record's leader, which is its own if it leads.
@@ -25,7 +27,7 @@ pub fn choose_leaders(records: [List<u8>], tolerance: Int) -> List<Size> {
       if are_comparable(held[i], held[j]) { header_bytes(records[i]) == header_bytes(records[j]) }
     }
   } by {
-    palletprint.comparable_records_share_header(records[i], records[j])
+    reading.comparable_records_share_header(records[i], records[j])
   }
 
   // Only patterns with the same header can be near. Taking them together keeps their leaders in the

@@ -3,14 +3,16 @@
 import ./codes { Frame }
 import ./damage
 import ./distance { are_within, is_best, ranks_before }
+import ./fingerprints { Key }
+import ./form { legal_codes }
 import ./groups
 import ./layout { Layout }
 import ./meaning { is_legal, is_true_of }
 import ./nearness { Versions, sort_matches }
-import ./palletprint {
-  Damaged, Illegal, Key, Match, Pattern, decode, encode, legal_codes, read_accepted,
-}
-import ./record { header_bytes }
+import ./palletprint { decode, encode }
+import ./pattern { Illegal, Match, Pattern }
+import ./reading { read_accepted }
+import ./record { Damaged, header_bytes }
 
 // A pattern's id is its position in `records`, and never changes.
 pub type Library { key: Key, pub readonly records: List<List<u8>>, index: Map<u64, List<Size>> }
@@ -163,7 +165,7 @@ pub fn Library.search(self, pattern: Pattern, tolerance: Int) -> List<Match> fai
       every j in 0..i { matches[j].id < matches[i].id }
     }
 
-    proof palletprint.comparable_records_share_header(bytes, wanted)
+    proof reading.comparable_records_share_header(bytes, wanted)
     if header_bytes(bytes) != header_bytes(wanted) { continue }
     (frame, stored) = read_accepted(bytes)
     target = Layout.new(frame, stored, :unchanged)

@@ -7,21 +7,22 @@ must be proved
 must not panic
 must terminate
 
-part proofs/form, proofs/laws
+part proofs/laws
 
 import ./centering
-import ./codes { Code, Frame }
+import ./codes { Frame }
 import ./damage
 import ./distance
 import ./fingerprints
+import ./form { canonical_codes, centered_codes, legal_codes }
 import ./format
 import ./layout { Layout }
 import ./library
 import ./margins
-import ./meaning { are_alike, are_versions, footprints, is_legal, is_true_of, none_overlap }
+import ./meaning { are_alike, footprints, is_legal, is_true_of }
 import ./nearness { Versions }
-import ./overlap
 import ./pattern
+import ./reading { read_record }
 import ./record
 import ./symmetry
 
@@ -57,7 +58,7 @@ pub fn canonical(layer: Pattern) -> Pattern fails Illegal {
   claim if succeeds { are_alike(layer, result) and format.is_canonical(result) }
 
   least = canonical_codes(layer)
-  proof least_codes_are_canonical(Frame.of(layer), least)
+  proof form.least_codes_are_canonical(Frame.of(layer), least)
   codes.to_pattern(Frame.of(layer), least)
 }
 
@@ -125,115 +126,4 @@ pub fn compare(a: Pattern, b: Pattern) -> Nearness? fails Illegal {
   versions = Versions.new(Frame.of(a), legal_codes(a))
   target = Layout.new(Frame.of(b), legal_codes(b), :unchanged)
   versions.nearness_to(target, Int.max_value())
-}
-
-fn canonical_codes(layer: Pattern) -> List<Code> fails Illegal {
-  spec frame = Frame.of(layer)
-
-  claim succeeds == is_legal(layer)
-  claim if fails problem { is_true_of(problem, layer) }
-  claim if succeeds {
-    symmetry.is_canonical(frame, result)
-      and are_versions(layer.pallet, footprints(layer), frame.footprints(result))
-  }
-
-  sorted = legal_codes(layer)
-  least = symmetry.least_image(Frame.of(layer), sorted)
-  proof meaning.reordering_is_version(layer.pallet, footprints(layer), frame.footprints(sorted))
-  proof meaning.versions_chain(
-    layer.pallet,
-    footprints(layer),
-    frame.footprints(sorted),
-    frame.footprints(least),
-  )
-  least
-}
-
-fn centered_codes(layer: Pattern) -> List<Code> fails Illegal {
-  spec frame = Frame.of(layer)
-
-  claim succeeds == is_legal(layer)
-  claim if fails problem { is_true_of(problem, layer) }
-  claim if succeeds {
-    centering.is_first_centered(frame, result)
-      and margins.are_one_layer(layer.pallet, footprints(layer), frame.footprints(result))
-  }
-
-  sorted = legal_codes(layer)
-  centered = centering.center(Frame.of(layer), sorted)
-  proof meaning.reordering_is_version(layer.pallet, footprints(layer), frame.footprints(sorted))
-  proof margins.versions_are_one_layer(layer.pallet, footprints(layer), frame.footprints(sorted))
-  proof margins.layers_chain(
-    layer.pallet,
-    footprints(layer),
-    frame.footprints(sorted),
-    frame.footprints(centered),
-  )
-  centered
-}
-
-// Returns the cartons' codes, sorted.
-internal fn legal_codes(layer: Pattern) -> List<Code> fails Illegal {
-  spec frame = Frame.of(layer)
-
-  claim succeeds == is_legal(layer)
-  claim if fails problem { is_true_of(problem, layer) }
-  claim if succeeds { symmetry.is_tidy(frame, result) }
-  claim if succeeds { is_permutation(frame.footprints(result), footprints(layer)) }
-
-  var sorted = codes.from_pattern(layer)
-  sorted.sort()
-  if overlap.find(Frame.of(layer), sorted) is some(cell) { fail :overlap(cell) }
-  proof codes.count_is_limited(frame, sorted)
-  sorted
-}
-
-// Whether the bytes are the record of a legal layer in its canonical form.
-spec fn is_record_of(bytes: [u8], frame: Frame, stored: [Code]) -> Bool {
-  record.spells(bytes, frame, stored)
-    and symmetry.is_canonical(frame, stored)
-    and none_overlap(frame.footprints(stored))
-}
-
-fn read_record(bytes: [u8]) -> (Frame, List<Code>) fails Damaged {
-  claim if succeeds { is_record_of(bytes, result.0, result.1) }
-  claim if fails problem { damage.is_in(problem, bytes) }
-  claim every sizes: Frame {
-    every cartons: List<Code> {
-      if is_record_of(bytes, sizes, cartons) { succeeds and result == (sizes, cartons) }
-    }
-  }
-
-  (frame, stored) = record.unpack(bytes)
-  prove every sizes: Frame {
-    every cartons: List<Code> {
-      if record.spells(bytes, sizes, cartons) { sizes == frame and cartons == stored }
-    }
-  } by {
-    // The bytes can't be read in two ways.
-    record.one_layer_per_record(bytes, frame, stored, sizes, cartons)
-  }
-
-  // The refusals below are about the pattern that the bytes hold.
-  proof record.spelling_follows_format(bytes, frame, stored)
-  for index, code in stored {
-    if not frame.is_on_pallet(code) { fail :illegal(:off_pallet(index)) }
-    if frame.is_turned_square(code) { fail :not_canonical }
-  }
-
-  if not stored.is_sorted() { fail :not_canonical }
-  if overlap.find(frame, stored) is some(cell) { fail :illegal(:overlap(cell)) }
-  proof only_least_codes_are_canonical(frame, stored)
-  if not symmetry.is_least(frame, stored) { fail :not_canonical }
-  (frame, stored)
-}
-
-// Reads a record that has been accepted before, as a library's have.
-internal fn read_accepted(bytes: [u8]) -> (Frame, List<Code>) {
-  proved require decode(bytes) succeeds
-
-  claim result.0.holds(result.1) and none_overlap(result.0.footprints(result.1))
-  claim result.0.stands_for(result.1, decode(bytes))
-
-  read_record(bytes) catch _ { never }
 }

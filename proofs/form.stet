@@ -1,6 +1,6 @@
 // The least list of codes stands for the pattern that format.stet calls canonical.
 
-part of palletprint
+part of form
 
 proof fn tidy_codes_are_tidy(frame: Frame, sorted: [Code]) {
   require symmetry.is_tidy(frame, sorted)
@@ -8,7 +8,7 @@ proof fn tidy_codes_are_tidy(frame: Frame, sorted: [Code]) {
   claim format.is_tidy(codes.to_pattern(frame, sorted))
 }
 
-proof fn codes_keep_order(frame: Frame, a: [Code], b: [Code]) {
+pub proof fn codes_keep_order(frame: Frame, a: [Code], b: [Code]) {
   require format.is_listed_before(
     codes.to_pattern(frame, a).placements,
     codes.to_pattern(frame, b).placements,
@@ -17,7 +17,7 @@ proof fn codes_keep_order(frame: Frame, a: [Code], b: [Code]) {
   claim a < b
 }
 
-proof fn tidy_pattern_has_codes(layer: Pattern) {
+pub proof fn tidy_pattern_has_codes(layer: Pattern) {
   require format.is_tidy(layer), meaning.all_on_pallet(layer)
 
   claim codes.to_pattern(Frame.of(layer), codes.from_pattern(layer)) == layer
@@ -40,7 +40,7 @@ proof fn no_version_is_earlier(frame: Frame, least: [Code], other: Pattern) {
   }
 }
 
-proof fn least_codes_are_canonical(frame: Frame, least: [Code]) {
+pub proof fn least_codes_are_canonical(frame: Frame, least: [Code]) {
   require symmetry.is_canonical(frame, least)
 
   claim format.is_canonical(codes.to_pattern(frame, least))
@@ -65,7 +65,7 @@ proof fn patterns_keep_order(frame: Frame, a: [Code], b: [Code]) {
 }
 
 // If the codes aren't the least, the least ones give a version that's listed earlier.
-proof fn only_least_codes_are_canonical(frame: Frame, sorted: [Code]) {
+pub proof fn only_least_codes_are_canonical(frame: Frame, sorted: [Code]) {
   require symmetry.is_tidy(frame, sorted)
 
   claim if format.is_canonical(codes.to_pattern(frame, sorted)) {

@@ -120,7 +120,7 @@ proof fn centered_codes_read_back(layer: Pattern) {
   centered = centered_codes(layer)
   centering.first_centered_is_canonical(frame, centered)
   margins.layers_stay_apart(layer.pallet, footprints(layer), frame.footprints(centered))
-  prove is_record_of(encode_centered(layer), frame, centered)
+  prove reading.is_record_of(encode_centered(layer), frame, centered)
 }
 
 // A centered record decodes to a layer at distance 0 from the one that was given, and no slide
@@ -196,11 +196,11 @@ pub proof fn centering_takes_the_first_way(layer: Pattern, other: Pattern) {
       footprints(layer),
       footprints(other),
     )
-    tidy_pattern_has_codes(other)
+    form.tidy_pattern_has_codes(other)
     others = codes.from_pattern(other)
     prove symmetry.is_tidy(frame, others)
     if format.is_listed_before(other.placements, codes.to_pattern(frame, first).placements) {
-      codes_keep_order(frame, others, first)
+      form.codes_keep_order(frame, others, first)
     }
   }
 }
@@ -213,19 +213,4 @@ pub proof fn centering_refuses_as_encoding_does(layer: Pattern) {
 // A layer with no cartons gives its usual record.
 pub proof fn centering_leaves_an_empty_layer(layer: Pattern) {
   claim if layer.placements.is_empty() { encode_centered(layer) == encode(layer) }
-}
-
-// So searching and grouping lose nothing by skipping the records that have another header.
-internal proof fn comparable_records_share_header(a: [u8], b: [u8]) {
-  require decode(a) succeeds, decode(b) succeeds
-
-  claim if distance.are_comparable(decode(a), decode(b)) {
-    record.header_bytes(a) == record.header_bytes(b)
-  }
-
-  (frame, first) = read_record(a)
-  (_, second) = read_record(b)
-  if distance.are_comparable(decode(a), decode(b)) {
-    record.sizes_decide_header(a, b, frame, first, second)
-  }
 }
