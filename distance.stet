@@ -131,6 +131,31 @@ pub spec fn ranks_before(a: Match, b: Match) -> Bool {
   a.id < b.id
 }
 
+// Whether these are all the patterns in `held` that are within the tolerance, each once and with
+// its best way, and in order.
+pub spec fn lists_matches(
+  held: [Pattern],
+  pattern: Pattern,
+  tolerance: Int,
+  matches: [Match],
+) -> Bool {
+  every found in matches {
+    found.id < held.size
+      and found.nearness.distance <= tolerance
+      and is_best(pattern, held[found.id], found.nearness)
+  }
+    and every id, other in held {
+      if are_within(pattern, other, tolerance) {
+        any found in matches { found.id == id }
+      }
+    }
+    and every i in 0..matches.size {
+      every j in 0..i {
+        matches[j].id != matches[i].id and ranks_before(matches[j], matches[i])
+      }
+    }
+}
+
 // Whether a pattern leads, or has joined a leader, as the rule says. `chosen` has the leader of
 // each pattern in `held`, which is itself if it leads.
 pub spec fn is_placed(held: [Pattern], tolerance: Int, chosen: [Size], id: Int) -> Bool {

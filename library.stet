@@ -1,18 +1,14 @@
 // A library of patterns, indexed by fingerprint, which holds each pattern once.
 
-import ./codes { Frame }
 import ./damage
-import ./distance { are_within, is_best, ranks_before }
+import ./distance
 import ./fingerprints { Key }
-import ./form { legal_codes }
 import ./groups
-import ./layout { Layout }
+import ./matches
 import ./meaning { is_legal, is_true_of }
-import ./nearness { Versions, sort_matches }
 import ./palletprint { decode, encode }
 import ./pattern { Illegal, Match, Pattern }
-import ./reading { read_accepted }
-import ./record { Damaged, header_bytes }
+import ./record { Damaged }
 
 // A pattern's id is its position in `records`, and never changes.
 pub type Library { key: Key, pub readonly records: List<List<u8>>, index: Map<u64, List<Size>> }
@@ -116,66 +112,13 @@ pub fn Library.with_fingerprint(self, fingerprint: u64) -> List<Size> {
 // `compare` gives for this one and its decoded record. They're in order of distance, then length of
 // slide, then id.
 pub fn Library.search(self, pattern: Pattern, tolerance: Int) -> List<Match> fails Illegal {
+  spec held = @records.map(bytes => decode(bytes))
+
   claim succeeds == is_legal(pattern)
   claim if fails problem { is_true_of(problem, pattern) }
-  claim if succeeds {
-    every found in result {
-      found.id < @records.size
-        and found.nearness.distance <= tolerance
-        and is_best(pattern, decode(@records[found.id]), found.nearness)
-    }
-  }
+  claim if succeeds { distance.lists_matches(held, pattern, tolerance, result) }
 
-  claim if succeeds {
-    every id, bytes in @records {
-      if are_within(pattern, decode(bytes), tolerance) {
-        any found in result { found.id == id }
-      }
-    }
-  }
-
-  claim if succeeds {
-    every i in 0..result.size {
-      every j in 0..i {
-        result[j].id != result[i].id and ranks_before(result[j], result[i])
-      }
-    }
-  }
-
-  wanted = encode(pattern)
-  proof palletprint.decoding_undoes_encoding(pattern)
-  prove distance.are_comparable(pattern, decode(wanted))
-  versions = Versions.new(Frame.of(pattern), legal_codes(pattern))
-  prove versions.are_of(pattern)
-  var matches = List<Match>()
-  for id, bytes in @records {
-    invariant every found in matches {
-      found.id < id
-        and found.nearness.distance <= tolerance
-        and is_best(pattern, decode(@records[found.id]), found.nearness)
-    }
-
-    invariant every earlier in 0..id {
-      if are_within(pattern, decode(@records[earlier]), tolerance) {
-        any found in matches { found.id == earlier }
-      }
-    }
-
-    invariant every i in 0..matches.size {
-      every j in 0..i { matches[j].id < matches[i].id }
-    }
-
-    proof reading.comparable_records_share_header(bytes, wanted)
-    if header_bytes(bytes) != header_bytes(wanted) { continue }
-    (frame, stored) = read_accepted(bytes)
-    target = Layout.new(frame, stored, :unchanged)
-    prove target.shows(decode(bytes), :unchanged)
-    found = versions.nearness_to(target, tolerance) else continue
-    matches.push(Match { id, nearness: found })
-  }
-
-  sort_matches(edit matches)
-  matches
+  matches.search(@records, pattern, tolerance)
 }
 
 // Returns the groups of two or more near patterns, in order of their leaders. Each lists its ids,

@@ -14,7 +14,7 @@ import ./distance {
 }
 import ./layout { Carton, Layout }
 import ./meaning { all_moved, footprints, is_short }
-import ./pattern { Match, Nearness, Pattern, Slide, Symmetry }
+import ./pattern { Nearness, Pattern, Slide, Symmetry }
 
 // A layer under each of the four symmetries, ready to be compared with many others.
 pub type Versions { pub readonly layouts: [Layout; 4] }
@@ -93,25 +93,10 @@ pub fn Versions.nearness_to(self, target: Layout, tolerance: Int) -> Nearness? {
 }
 
 // Sorts the nearest first, and then the one with the shortest slide.
-fn rank(found: Nearness) -> (Int, i128) {
+pub fn rank(found: Nearness) -> (Int, i128) {
   claim result.0 == found.distance and result.1 == slide_length(found.slide)
 
   (found.distance, i128(found.slide.x).abs() + i128(found.slide.y).abs())
-}
-
-pub fn sort_matches(edit matches: List<Match>) {
-  proved require every i in 0..matches.size {
-    every j in 0..i { matches[j].id != matches[i].id }
-  }
-
-  claim is_permutation(matches, old matches)
-  claim every i in 0..matches.size {
-    every j in 0..i {
-      matches[j].id != matches[i].id and distance.ranks_before(matches[j], matches[i])
-    }
-  }
-
-  matches.sort_by(each => (rank(each.nearness), each.id))
 }
 
 // How far a carton is from its partner, in x or in y.

@@ -9,6 +9,7 @@ import ./form
 import ./meaning { none_overlap }
 import ./overlap
 import ./palletprint { decode }
+import ./pattern { Pattern }
 import ./record { Damaged }
 import ./symmetry
 

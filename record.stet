@@ -58,7 +58,7 @@ spec fn start_of(frame: Frame, index: Int) -> Int {
   8 * header_size + index * (low_width(frame) + y_width(frame))
 }
 
-spec fn has_header(bytes: [u8], frame: Frame, count: Int) -> Bool {
+pub spec fn has_header(bytes: [u8], frame: Frame, count: Int) -> Bool {
   bytes.size >= header_size
     and little_endian(bytes[0..2]) == frame.pallet.length
     and little_endian(bytes[2..4]) == frame.pallet.width
@@ -89,13 +89,7 @@ pub fn pack(frame: Frame, codes: [Code]) -> List<u8> {
   claim spells(result, frame, codes)
 
   count = u32(codes.size)
-  var header = List<u8>()
-  header.reserve(record_size(frame, count))
-  header.put_le16(u16(frame.pallet.length))
-  header.put_le16(u16(frame.pallet.width))
-  header.put_le16(u16(frame.carton.length))
-  header.put_le16(u16(frame.carton.width))
-  header.put_le32(count)
+  header = new_header(frame, count, room: record_size(frame, count))
 
   low = low_width(frame)
   high = y_width(frame)
@@ -120,6 +114,21 @@ pub fn pack(frame: Frame, codes: [Code]) -> List<u8> {
 
   proof padding_is_zero(unpadded, writer)
   writer.finish()
+}
+
+// Returns the bytes that a record with these sizes and this count begins with, in a list that has
+// room for as many as are asked for.
+pub inline fn new_header(frame: Frame, count: u32, room: Size = header_size) -> List<u8> {
+  claim result.size == header_size and has_header(result, frame, count)
+
+  var header = List<u8>()
+  header.reserve(room)
+  header.put_le16(u16(frame.pallet.length))
+  header.put_le16(u16(frame.pallet.width))
+  header.put_le16(u16(frame.carton.length))
+  header.put_le16(u16(frame.carton.width))
+  header.put_le32(count)
+  header
 }
 
 inline fn put_carton(edit writer: low_bits.Writer, code: Code, low: Width, high: Width) {

@@ -167,8 +167,8 @@ pub proof fn spelling_follows_format(bytes: [u8], frame: Frame, codes: [Code]) {
   widths_follow_format(frame)
 }
 
-pub proof fn sizes_decide_header(a: [u8], b: [u8], frame: Frame, first: [Code], second: [Code]) {
-  require spells(a, frame, first), spells(b, frame, second), first.size == second.size
+pub proof fn sizes_decide_header(a: [u8], b: [u8], frame: Frame, count: Int) {
+  require has_header(a, frame, count), has_header(b, frame, count)
 
   claim header_bytes(a) == header_bytes(b)
 }
