@@ -59,7 +59,7 @@ pub fn Leaders.candidates(self, version: Layout, limit: u16) -> List<Size> {
   slack = 2 * Int(limit)
   var found = List<Size>(), reached: List<Size> = [0], done: Size = 0
 
-  // Each pass goes down a level. The loops here and in `add` are counted, since an importer's
+  // Each pass goes down a level. The loops here and in `walk` are counted, since an importer's
   // `must terminate` can't use claims to see that they end.
   for depth in 0..@forks.size {
     // A branch only leads to a later fork, so none is left when the passes run out.
@@ -101,26 +101,15 @@ pub fn Leaders.add(edit self, take leader: Leader, limit: u16) {
   claim identical(@all, old @all + [old leader])
 
   points = points_of(leader.layout)
-  var at: Size = 0
-  for _ in 0..@forks.size {
-    invariant gets_to(@forks, at, leader.layout)
-
-    choice = @forks[at].branch_for(points) else break
-    :fork(next) = @forks[at].branches[choice].child else break
-    at = next
-  }
-
-  spec before = @forks
+  (at, last_branch) = @walk(points, proof_only(leader.layout))
   added = Node.leader(@all.size)
+  spec before = @forks
 
-  // If its branch ends at a leader that it can be told from, a new fork takes that one's place.
-  if @forks[at].branch_for(points) is some(choice)
+  // If the walk ends at a leader that this one can be told from, a fork takes that one's place.
+  if last_branch is some(choice)
       and @forks[at].branches[choice].child is :leader(other)
-      and landmark_between(leader.layout, @all[other].layout, limit) is some(landmark) {
-    ours = Branch.around(gap(points, landmark), limit, added)
-    theirs = Branch.around(gap(points_of(@all[other].layout), landmark), limit, :leader(other))
-    @forks[at].branches[choice].child = :fork(@forks.size)
-    @forks.push(Fork { landmark, branches: [ours, theirs] })
+      and @fork_from(other, leader.layout, points, limit) is some(fork) {
+    split_branch(edit @forks, at, choice, fork)
 
     // Both leaders now go through the new fork, and the others go as they did.
     proof path_stays(before, @forks, at, leader.layout)
@@ -137,6 +126,51 @@ pub fn Leaders.add(edit self, take leader: Leader, limit: u16) {
   }
 
   @all.push(leader)
+}
+
+// Follows a layout's points down from the root. Returns the last fork that they get to, and the
+// branch there that takes them, if one does.
+fn Leaders.walk(self, points: [Point], layout: ProofOnly<Layout>) -> (Size, Size?) {
+  proved require points == points_of(layout)
+
+  claim gets_to(@forks, result.0, layout)
+  claim result.1 == @forks[result.0].branch_for(points)
+
+  var at: Size = 0, taken = @forks[0].branch_for(points)
+  for _ in 0..@forks.size {
+    invariant gets_to(@forks, at, layout) and taken == @forks[at].branch_for(points)
+
+    choice = taken else break
+    :fork(next) = @forks[at].branches[choice].child else break
+    (at, taken) = (next, @forks[next].branch_for(points))
+  }
+
+  (at, taken)
+}
+
+// Returns a fork that tells the next leader, which has this layout and these points, from one
+// that's already here. There's none if they're too alike.
+fn Leaders.fork_from(self, other: Size, layout: Layout, points: [Point], limit: u16) -> Fork? {
+  proved require other < @all.size and points == points_of(layout)
+
+  claim if result is some(fork) {
+    fork.sends(layout, :leader(@all.size))
+      and fork.sends(@all[other].layout, :leader(other))
+      and every branch in fork.branches { branch.child is :leader(index) and index <= @all.size }
+  }
+
+  landmark = try landmark_between(layout, @all[other].layout, limit)
+  ours = Branch.around(gap(points, landmark), limit, :leader(@all.size))
+  theirs = Branch.around(gap(points_of(@all[other].layout), landmark), limit, :leader(other))
+  Fork { landmark, branches: [ours, theirs] }
+}
+
+// Makes a branch lead to a new fork. That goes last, so each branch still leads to a later one.
+fn split_branch(edit forks: List<Fork>, at: Size, choice: Size, take fork: Fork) {
+  proved require at < forks.size and choice < forks[at].branches.size
+
+  forks[at].branches[choice].child = :fork(forks.size)
+  forks.push(fork)
 }
 
 // Adds the child of each branch that's within the slack of a layout's gap to one of the lists.
