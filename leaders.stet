@@ -10,21 +10,29 @@ part proofs/leaders
 
 import ./layout { Carton, Layout }
 import ./nearness { fits }
-import ./pattern { Nearness }
+import ./pattern { Nearness, max_side }
 
 pub data Leader { id: Size, layout: Layout }
 
 // The least x and the least y at which a layer's cartons start.
 data Corner { x: u16, y: u16 }
 
+// On the largest pallet, two cartons start less than this far apart, in x and in y.
+const pallet_span = max_side + 1
+
+// A crosswise carton's point is this much further along. So it's further from any lengthwise one's
+// than two that lie the same way can be, even if they're measured from different corners.
+const crosswise_offset = 4 * pallet_span
+
+// This leaves room for that offset, and a pallet's span on top of it.
+const coordinate_bound = 2 * crosswise_offset
+type Coordinate = i32 where -coordinate_bound < it < coordinate_bound
+
 // Where a carton starts, measured from its layer's corner.
 data Point { x: Coordinate, y: Coordinate }
-type Coordinate = i32 where -(1 << 19) < it < 1 << 19
 
-// A crosswise carton's point is this much further along, so it's nowhere near a lengthwise one's.
-const crosswise_offset = 1 << 18
-
-const max_gap = 1 << 20
+// No two points are this far apart. It's the gap of a layer that has no cartons.
+const max_gap = 2 * coordinate_bound
 type Gap = i32 where 0 <= it <= max_gap
 
 // A place in `Leaders.all`, or in `Leaders.forks`.
@@ -56,7 +64,7 @@ pub fn Leaders.candidates(self, version: Layout, limit: u16) -> List<Size> {
   }
 
   points = points_of(version)
-  slack = 2 * Int(limit)
+  slack = slack_for(limit)
   var found = List<Size>(), reached: List<Size> = [0], done: Size = 0
 
   // Each pass goes down a level. The loops here and in `walk` are counted, since an importer's
@@ -214,6 +222,9 @@ fn Fork.branch_for(self, points: [Point]) -> Size? {
   @branches.find_where(branch => branch.takes(own, 0))
 }
 
+// How much two layers' gaps can differ, if they're within the limit of each other.
+fn slack_for(limit: u16) -> Size { 2 * Int(limit) }
+
 // Narrower branches would rule out a few more leaders, but there would be more to follow.
 fn Branch.around(middle: Gap, limit: u16, child: Node) -> Branch {
   Branch { low: middle - limit / 2, high: middle + limit / 2, child }
@@ -224,17 +235,26 @@ fn Branch.takes(self, own: Gap, slack: Size) -> Bool { @low - slack <= own <= @h
 // Returns a carton of `a` that's far from any of `b`, or none if they're too alike to be worth a
 // fork. A poor choice only costs time.
 fn landmark_between(a: Layout, b: Layout, limit: u16) -> Point? {
+  // A tree's leaders have equally many cartons, but its type doesn't say so.
+  if a.cartons.size != b.cartons.size { return none }
+
   (from, to) = (corner(a), corner(b))
   reach = u16((b.frame.carton.width - 1) / 2)
-  var best: Point? = none, most = 4 * Int(limit)
+
+  // A search looks a slack to each side of its own gap. So unless the two gaps are more than two
+  // slacks apart, it could fall between them and rule out neither.
+  var best: Point? = none, most = 2 * slack_for(limit)
   for index, carton in a.cartons {
     point = point_of(carton, from)
 
     // A partner is mostly at the same place in its list, which saves looking for it.
-    var apart = between(point, point_of(try b.cartons.get(index), to))
+    var apart = between(point, point_of(b.cartons[index], to))
     if apart > reach {
       (x, y) = (i32(carton.x) - from.x + to.x, i32(carton.y) - from.y + to.y)
-      apart = between(point, point_of(b.carton_near(x, y, reach) else return point, to))
+
+      // If none of `b`'s is within half a side, that's more than any slack, so look no further.
+      partner = b.carton_near(x, y, reach) else return point
+      apart = between(point, point_of(partner, to))
     }
 
     if apart > most { (best, most) = (point, Int(apart)) }

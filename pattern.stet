@@ -1,7 +1,10 @@
 // A layer pattern, as a planner describes it.
 
-// A number of cells. The upper limit is what a record's 16-bit fields can hold.
-pub type Side = Int where 1 <= it <= 65_535
+// The most that a record's 16-bit fields can hold.
+pub const max_side = 65_535
+
+// A number of cells.
+pub type Side = Int where 1 <= it <= max_side
 
 // The size of a pallet or a carton, seen from above.
 pub data Rectangle { length: Side, width: Side }
