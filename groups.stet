@@ -6,7 +6,7 @@ import ./distance {
   are_all_placed, are_comparable, are_within, is_best, is_placed, lists_groups, members_of, reaches,
 }
 import ./leaders { Leader, Leaders }
-import ./nearness { Versions, fit, fits, limit_for }
+import ./nearness { Tolerance, Versions, fit, fits, limit_for }
 import ./palletprint { decode }
 import ./pattern { Nearness, Pattern, Symmetry }
 import ./reading { read_accepted }
@@ -21,6 +21,10 @@ pub fn choose_leaders(records: [List<u8>], tolerance: Int) -> List<Size> {
   claim are_all_placed(held, tolerance, result)
 
   all_ids: List<Size> = List.filled_by(records.size, id => id)
+
+  // Nothing is within a negative tolerance, so every pattern leads.
+  if tolerance < 0 { return all_ids }
+
   var chosen = copy all_ids
   prove every i in 0..held.size {
     every j in 0..held.size {
@@ -68,13 +72,13 @@ pub fn choose_leaders(records: [List<u8>], tolerance: Int) -> List<Size> {
 }
 
 // Chooses the leaders of the records that share one header. Each starts as its own leader.
-fn choose_among(records: [List<u8>], ids: [Size], tolerance: Int, edit chosen: List<Size>) {
+fn choose_among(records: [List<u8>], ids: [Size], tolerance: Tolerance, edit chosen: List<Size>) {
   proved require every bytes in records { decode(bytes) succeeds }
 
   spec held = records.map(bytes => decode(bytes))
 
   proved require chosen.size == held.size
-    and every id in ids { id < held.size and chosen[id] == id }
+    and every id in ids { id < records.size and chosen[id] == id }
   proved require every i in 0..ids.size {
     every j in 0..i { ids[j] < ids[i] }
   }
@@ -106,7 +110,6 @@ fn choose_among(records: [List<u8>], ids: [Size], tolerance: Int, edit chosen: L
     }
 
     (frame, stored) = read_accepted(records[id])
-    limit = limit_for(frame, tolerance) else return
     versions = Versions.new(frame, stored)
     prove every leader in leaders.all { leader.id < id }
     prove every other in 0..id {
@@ -117,9 +120,10 @@ fn choose_among(records: [List<u8>], ids: [Size], tolerance: Int, edit chosen: L
 
     if nearest(versions, leaders, tolerance, proof_only(held), proof_only(id)) is some(leader) {
       chosen[id] = leader
-      prove is_placed(held, tolerance, chosen, id)
+      proof nearest_leader_places(held, tolerance, chosen, id, leaders.all)
     } else {
-      leaders.add(Leader { id, layout: versions.layouts[Int(Symmetry.unchanged)] }, limit)
+      layout = versions.layouts[Int(Symmetry.unchanged)]
+      leaders.add(Leader { id, layout }, limit_for(frame, tolerance))
     }
   }
 }
@@ -131,29 +135,48 @@ spec fn are_shown(held: [Pattern], leaders: [Leader]) -> Bool {
   }
 }
 
+// Returns the greatest distance at which a leader would beat the best so far, which is at `least`.
+// Only a lower leader wins a tie, so any other has to be nearer. It's -1 if none would do.
+fn distance_to_win(leader: Size, best: Size?, least: Tolerance) -> Int {
+  if best is some(winner) and leader >= winner { least - 1 } else { least }
+}
+
+// Whether the winner is a leader that's within the tolerance of a pattern, and no leader beats it.
+spec fn is_nearest(
+  held: [Pattern],
+  tolerance: Int,
+  id: Size,
+  leaders: [Leader],
+  winner: Size,
+) -> Bool {
+  require id < held.size, are_shown(held, leaders)
+
+  any leader in leaders { leader.id == winner } and any way: Nearness {
+    is_best(held[id], held[winner], way)
+      and 0 <= way.distance <= tolerance
+      and every other in leaders {
+        not are_within(held[id], held[other.id], distance_to_win(other.id, winner, way.distance))
+      }
+  }
+}
+
 // Returns the id of the nearest leader that's within the tolerance, or of the lowest if they tie.
 fn nearest(
   versions: Versions,
   leaders: Leaders,
-  tolerance: Int,
+  tolerance: Tolerance,
   held: ProofOnly<List<Pattern>>,
   id: ProofOnly<Size>,
 ) -> Size? {
   proved require id < held.size and versions.are_of(held[id]) and are_shown(held, leaders.all)
 
   claim if result is some(winner) {
-    any leader in leaders.all { leader.id == winner } and any way: Nearness {
-      is_best(held[id], held[winner], way)
-        and way.distance <= tolerance
-        and every other in leaders.all {
-          not are_within(held[id], held[other.id], way.distance - Int(other.id >= winner))
-        }
-    }
+    is_nearest(held, tolerance, id, leaders.all, winner)
   } else {
     every other in leaders.all { not are_within(held[id], held[other.id], tolerance) }
   }
 
-  var best: Size? = none, least = tolerance
+  var best: Size? = none, least: Tolerance = tolerance
   for turn, symmetry in Symmetry.all {
     // The best so far really is that near, and no symmetry so far has let another beat it.
     invariant winner_is_reached(versions, leaders.all, tolerance, best, least)
@@ -164,7 +187,7 @@ fn nearest(
     }
 
     version = versions.layouts[Int(symmetry)]
-    candidates = leaders.candidates(version, try limit_for(version.frame, least))
+    candidates = leaders.candidates(version, limit_for(version.frame, least))
     for at, index in candidates {
       invariant every leader in leaders.all {
         every earlier in 0..turn {
@@ -177,10 +200,9 @@ fn nearest(
       }
 
       leader = leaders.all[index]
-
-      // Only a lower leader wins a tie.
-      is_later = best is some(winner) and leader.id >= winner
-      limit = limit_for(leader.layout.frame, least - Int(is_later)) else continue
+      needed = distance_to_win(leader.id, best, least)
+      if needed < 0 { continue }
+      limit = limit_for(leader.layout.frame, needed)
       found = fit(version, symmetry, leader.layout, limit) else continue
       (best, least) = (leader.id, found.distance)
     }

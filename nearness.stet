@@ -40,10 +40,12 @@ pub fn Versions.new(frame: Frame, codes: [Code]) -> Versions {
   }
 }
 
-// Returns the greatest distance that's both near and within the tolerance. A negative tolerance
-// leaves none.
-pub fn limit_for(frame: Frame, tolerance: Int) -> u16? {
-  u16.of(min(tolerance, (frame.carton.width - 1) / 4))
+// A tolerance that can be met. A caller's may be negative, and then nothing is within it.
+pub type Tolerance = Int where it >= 0
+
+// Returns the greatest distance that's both near and within the tolerance.
+pub fn limit_for(frame: Frame, tolerance: Tolerance) -> u16 {
+  u16(min(tolerance, (frame.carton.width - 1) / 4))
 }
 
 // Returns the best way to bring this layer onto the target, if they're near and within the
@@ -64,7 +66,8 @@ pub fn Versions.nearness_to(self, target: Layout, tolerance: Int) -> Nearness? {
     }
   }
 
-  limit = try limit_for(target.frame, tolerance)
+  if tolerance < 0 { return none }
+  limit = limit_for(target.frame, tolerance)
   var best: Nearness? = none
   for index, symmetry in Symmetry.all {
     invariant if best is some(way) {

@@ -10,7 +10,7 @@ spec fn winner_is_reached(
   leaders: [Leader],
   tolerance: Int,
   best: Size?,
-  least: Int,
+  least: Tolerance,
 ) -> Bool {
   if best is some(winner) {
     0 <= least <= tolerance and any leader in leaders {
@@ -29,11 +29,11 @@ spec fn cannot_win(
   symmetry: Symmetry,
   leader: Leader,
   best: Size?,
-  least: Int,
+  least: Tolerance,
 ) -> Bool {
   every way: Nearness {
     if way.symmetry == symmetry and fits(versions.layouts[Int(symmetry)], leader.layout, way) {
-      way.distance > least - Int(best is some(winner) and leader.id >= winner)
+      way.distance > distance_to_win(leader.id, best, least)
     }
   }
 }
@@ -46,7 +46,7 @@ proof fn winner_has_best_way(
   held: [Pattern],
   id: Size,
   best: Size?,
-  least: Int,
+  least: Tolerance,
 ) {
   require id < held.size, versions.are_of(held[id]), are_shown(held, leaders)
   require winner_is_reached(versions, leaders, tolerance, best, least)
@@ -55,11 +55,7 @@ proof fn winner_has_best_way(
   }
 
   claim every other in leaders {
-    not are_within(
-      held[id],
-      held[other.id],
-      least - Int(best is some(winner) and other.id >= winner),
-    )
+    not are_within(held[id], held[other.id], distance_to_win(other.id, best, least))
   }
 
   claim if best is some(winner) {
@@ -91,6 +87,26 @@ proof fn winner_has_best_way(
       prove found is some(way) and is_best(held[id], held[winner], way) and way.distance == least
     }
   }
+}
+
+// The rule is about all the earlier leaders, but only those that are comparable could be near.
+proof fn nearest_leader_places(
+  held: [Pattern],
+  tolerance: Int,
+  chosen: [Size],
+  id: Size,
+  leaders: [Leader],
+) {
+  require id < held.size, chosen.size == held.size, are_shown(held, leaders)
+  require is_nearest(held, tolerance, id, leaders, chosen[id])
+  require every leader in leaders { leader.id < id and chosen[leader.id] == leader.id }
+  require every other in 0..id {
+    if chosen[other] == other and are_comparable(held[id], held[other]) {
+      any leader in leaders { leader.id == other }
+    }
+  }
+
+  claim is_placed(held, tolerance, chosen, id)
 }
 
 // A pattern's place depends only on the choices up to its own, for patterns that could be near it.
