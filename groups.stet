@@ -111,7 +111,6 @@ fn choose_among(records: [List<u8>], ids: [Size], tolerance: Tolerance, edit cho
 
     (frame, stored) = read_accepted(records[id])
     versions = Versions.new(frame, stored)
-    prove every leader in leaders.all { leader.id < id }
     prove every other in 0..id {
       if chosen[other] == other and are_comparable(held[id], held[other]) {
         any leader in leaders.all { leader.id == other }

@@ -79,8 +79,9 @@ pub fn Leaders.candidates(self, version: Layout, limit: u16) -> List<Size> {
     level_end = reached.size
     if done == level_end { break }
     for place in done..level_end {
-      invariant every index in found { index < @all.size }
       invariant every at in reached { at < @forks.size }
+
+      // The forks that this pass adds are a level further down.
       invariant every i in place..reached.size { reached[i] >= depth + Int(i >= level_end) }
       invariant every i in 0..place {
         @forks[reached[i]].is_followed(version, slack, reached, found)
@@ -130,7 +131,6 @@ pub fn Leaders.add(edit self, take leader: Leader, limit: u16) {
   } else {
     @forks[at].branches.push(Branch.around(gap(points, @forks[at].landmark), limit, added))
     proof path_stays(before, @forks, at, leader.layout)
-    prove @forks[at].sends(leader.layout, added)
   }
 
   @all.push(leader)

@@ -38,6 +38,7 @@ pub fn search(records: [List<u8>], pattern: Pattern, tolerance: Int) -> List<Mat
       }
     }
 
+    // They're found in order of id, so none is there twice.
     invariant every i in 0..matches.size {
       every j in 0..i { matches[j].id < matches[i].id }
     }

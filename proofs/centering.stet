@@ -75,7 +75,6 @@ proof fn trimming_keeps_the_layer(
   (first, between, last) =
     (frame.footprints(sorted), trimmed.footprints(slid), frame.footprints(least))
   prove trimmed.footprints(least) == last
-  prove all_moved(frame.pallet, first, :unchanged) == first
   prove leads_to(frame.pallet, first, Move { symmetry: :unchanged, slide }, between)
   prove every flip: Symmetry {
     if is_permutation(all_moved(trimmed.pallet, between, flip), last) {
@@ -128,8 +127,10 @@ proof fn no_centered_version_is_earlier(
   permutation_map(moved, theirs, carton => carton.slid(slide))
   prove all_slid(moved, slide) == all_moved(trimmed.pallet, ours, move.symmetry)
 
-  // So it doesn't come before the least of those, and `other` doesn't come before it.
+  // So it doesn't come before the least of those.
   prove not (back < least)
+
+  // And `other` doesn't come before it.
   if slide.x == 0 and slide.y == 0 { prove back == other } else { prove back[0] < other[0] }
 }
 

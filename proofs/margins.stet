@@ -94,8 +94,6 @@ proof fn slide_is_short(pallet: Rectangle, a: [Footprint], move: Move, b: [Footp
   require a.size > 0, lie_on(pallet, a), lie_on(pallet, b), leads_to(pallet, a, move, b)
 
   claim is_short(move.slide)
-
-  outline_follows(pallet, a, move, b)
 }
 
 proof fn moves_chain(pallet: Rectangle, a: [Footprint], b: [Footprint], first: Move, second: Move) {
@@ -144,6 +142,7 @@ pub proof fn layers_chain(pallet: Rectangle, a: [Footprint], b: [Footprint], c: 
         }
       }
     } by {
+      // Both slides are short, so they can be added.
       slide_is_short(pallet, a, first, b)
       slide_is_short(pallet, b, second, c)
       moves_chain(pallet, a, b, first, second)
@@ -183,7 +182,6 @@ pub proof fn versions_stay_centered(pallet: Rectangle, a: [Footprint], b: [Footp
       }
     } by {
       outline_flips(pallet, a, symmetry)
-      outline_ignores_order(all_moved(pallet, a, symmetry), b)
     }
   }
 }

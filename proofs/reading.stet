@@ -26,6 +26,8 @@ pub proof fn comparable_record_has_header(bytes: [u8], pattern: Pattern, header:
   }
 
   (frame, stored) = read_record(bytes)
+
+  // The record has the pattern's sizes and count, and a header holds nothing else.
   if distance.are_comparable(pattern, decode(bytes)) {
     record.sizes_decide_header(bytes, header, frame, stored.size)
   }
