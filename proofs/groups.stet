@@ -33,7 +33,7 @@ spec fn cannot_win(
 ) -> Bool {
   every way: Nearness {
     if way.symmetry == symmetry and fits(versions.layouts[Int(symmetry)], leader.layout, way) {
-      way.distance > distance_to_win(leader.id, best, least)
+      way.distance > distance_to_win(leader, best, least)
     }
   }
 }
@@ -55,7 +55,7 @@ proof fn winner_has_best_way(
   }
 
   claim every other in leaders {
-    not are_within(held[id], held[other.id], distance_to_win(other.id, best, least))
+    not are_within(held[id], held[other.id], distance_to_win(other, best, least))
   }
 
   claim if best is some(winner) {
