@@ -1,71 +1,73 @@
 # palletprint
-A Stet package for the layer patterns of a rectangular pallet. It packs a pattern into a compact record that's the same however the pattern is flipped or turned half around, and fingerprints records with a secret key, so that a library can index them and merge duplicates. It also finds the patterns that are nearly the same, and centers a layer on its pallet.
+A *layer pattern* is the arrangement of equal cartons on one layer of a rectangular pallet. It gives the pallet's size, the carton's size, and where each carton lies and which way it's turned. Warehouse planners collect patterns from several sites, and the same one turns up again and again, flipped end for end, flipped side to side or turned half around.
 
-Add it to your program with `stet add PATH/TO/THIS/FOLDER warehouse/palletprint`.
+This Stet package merges those duplicates. It packs a pattern into a few bytes, called its *record*, which are the same for all four versions. A *library* holds each record once, and indexes it by a fingerprint that depends on a secret key, so an outsider can't submit patterns that are built to collide. The package can also find patterns that are nearly the same, and center a layer on its pallet.
+
+## Merging two sites' patterns
+Add the package to your program with `stet add PATH/TO/THIS/FOLDER warehouse/palletprint`.
 
 ```stet
 import warehouse/palletprint { Key, Library, Pattern, Placement, Rectangle }
 
-fn main() {
-  // A side that isn't 1 to 65,535 panics here. For one from a site, see "Data from outside".
-  pattern = Pattern {
+// Two cartons along the pallet's edge, one laid each way.
+fn layer(lengthwise_x: Int, crosswise_x: Int) -> Pattern {
+  Pattern {
     pallet: Rectangle { length: 1200, width: 800 },
     carton: Rectangle { length: 400, width: 300 },
     placements: [
-      Placement { x: 0, y: 0, orientation: :lengthwise },
-      Placement { x: 400, y: 0, orientation: :crosswise },
+      Placement { x: lengthwise_x, y: 0, orientation: :lengthwise },
+      Placement { x: crosswise_x, y: 0, orientation: :crosswise },
     ],
   }
+}
 
-  flipped = Pattern {
-    ..pattern,
-    placements: [
-      Placement { x: 500, y: 0, orientation: :crosswise },
-      Placement { x: 800, y: 0, orientation: :lengthwise },
-    ],
-  }
-
-  record = palletprint.encode(flipped)
-  Console.print("{record.size} bytes")  // 17 bytes
-  Console.print("{palletprint.decode(record) == pattern}")  // true
+fn main() {
+  // Lyon's first pattern is Leeds's first, flipped end for end.
+  leeds = [layer(0, 400), layer(0, 900)]
+  lyon = [layer(800, 500), layer(0, 600)]
 
   // Make one key for each library, and keep its bytes with your other secrets.
   key = Key.of(Random.bytes(16)) else panic("16 bytes make a key")
-  Console.print(key.fingerprint(record).hex(16))
-
   var library = Library.new(key)
-  _ = library.add(pattern)
-  Console.print("{library.add(flipped) == :duplicate(0)}")  // true
+  for pattern in leeds { _ = library.add(pattern) }
+  Console.print("{library.add(lyon[0]) == :duplicate(0)}")  // true
+  Console.print("{library.add(lyon[1]) == :added(2)}")  // true
 
-  // The same layer, moved 50 cells along the pallet, with a gap of 4 between its cartons.
-  loose = Pattern {
-    ..pattern,
-    placements: [
-      Placement { x: 50, y: 0, orientation: :lengthwise },
-      Placement { x: 454, y: 0, orientation: :crosswise },
-    ],
-  }
-
-  if palletprint.compare(pattern, loose) is some(found) {
-    Console.print("{found.distance} {found.symmetry} {found.slide.x}")  // 2 unchanged 52
-  }
-
-  _ = library.add(loose)
-  Console.print("{library.search(loose, 2).map(found => found.id)}")  // [1, 0]
-  Console.print("{library.group(2)}")  // [[0, 1]]
-
-  // The record of the first layer, slid to the middle of its pallet.
-  centered = palletprint.encode_centered(pattern)
-  first = palletprint.decode(centered).placements[0]
-  Console.print("{first.x} {first.y}")  // 250 200
-  Console.print("{library.add_record(centered) == :added(2)}")  // true
+  // Read a pattern back by its id.
+  Console.print("{library.records[0].size} bytes")  // 17 bytes
+  Console.print("{palletprint.decode(library.records[0]) == leeds[0]}")  // true
 }
 ```
 
+A record decodes to the *canonical* pattern, which is the one version that stands for all four. So it may be a flip of the pattern that you added. Before you take sizes or records from a file or another site, read "Data from outside".
+
 demo/main.stet is a longer program, which merges three sites' patterns, draws them and finds the near ones. Build it with `stet build demo/main.stet -o tmp/demo`.
 
+## Calls
+Sizes and positions are in *cells*, such as millimeters. You choose their size, and a record doesn't give it, so your sites have to agree on one. A placement names the carton's cell that's nearest to (0, 0), with x along the pallet's length. A lengthwise carton has its length along the pallet's length, and a crosswise one has it across. The four *symmetries* leave a layer unchanged, flip it end for end, flip it side to side, or give it a half turn.
+
+| Call | What it does |
+|-|-|
+| `encode(pattern)` | Returns the record. It fails with `:off_pallet(index)` or `:overlap(cell)`, as does every call that takes a pattern. |
+| `encode_centered(pattern)` | Returns the record of that layer, slid to the middle of its pallet. |
+| `decode(bytes)` | Returns the canonical pattern. It fails with `:truncated`, `:trailing_bytes`, `:bad_sides`, `:too_many_cartons`, `:unused_bits_set`, `:illegal(why)` or `:not_canonical`. |
+| `is_same(a, b)` | Says whether two patterns are the same up to symmetry. |
+| `compare(a, b)` | Returns a `Nearness`, which has a `distance` and the `symmetry` and `slide` that reach it, or none if the patterns aren't near. |
+| `canonical(pattern)`, `validate(pattern)` | Return the canonical pattern, or just check it, without making a record. |
+| `Key.of(bytes)`, `key.fingerprint(record)` | Make a key from 16 secret bytes, and return a record's 64-bit SipHash-2-4. |
+| `library.add(pattern)`, `library.add_record(bytes)` | Return `:added(id)` or `:duplicate(id)`. |
+| `library.find(pattern)`, `library.with_fingerprint(n)` | Return a pattern's id, or the ids that have a fingerprint. |
+| `library.search(pattern, tolerance)` | Returns a `Match`, which has an `id` and a `nearness`, for each pattern that's near this one and within the tolerance. |
+| `library.group(tolerance)` | Returns the groups of two or more near patterns, each as its ids with its leader first. |
+| `library.records` | Holds the records, by id. A Library lives in memory, so save these, and pass them to `add_record` to load or merge them. |
+
+Two patterns may share a fingerprint by chance, so use one as an index, and not as proof that patterns are the same. `Library` always compares the records too.
+
 ## Data from outside
-Two checks are yours to make. Building a `Rectangle` panics if a side is out of range, so pass each side that came from outside through `Side.of`. And a record has no checksum, so a damaged one may decode as another pattern. Save its fingerprint beside it, and compare them when you load it.
+Two checks are yours to make.
+
+- **Check each side.** A side of a pallet or a carton is 1 to 65,535 cells. That's checked at run time, where your code builds a `Rectangle`, and it panics there if a side is out of range. So pass each side that came from outside through `Side.of`, which returns none instead.
+- **Check each saved record.** A record has no checksum, so a damaged one may decode as another pattern. Save its fingerprint beside it, and compare them when you load it.
 
 ```stet
 import warehouse/palletprint { Key, Pattern, Placement, Rectangle, Side }
@@ -106,27 +108,36 @@ fn main() {
 }
 ```
 
-## Calls
-Sizes and positions are in cells, whose size you choose. A side is 1 to 65,535 cells. A placement names the carton's cell that's nearest to (0, 0), with x along the pallet's length.
-
-| Call | What it does |
-|-|-|
-| `encode(pattern)` | Returns the record. It fails with `:off_pallet(index)` or `:overlap(cell)`, as does every call that takes a pattern. |
-| `encode_centered(pattern)` | Returns the record of that layer, slid to the middle of its pallet. |
-| `decode(bytes)` | Returns the canonical pattern. It fails with `:truncated`, `:trailing_bytes`, `:bad_sides`, `:too_many_cartons`, `:unused_bits_set`, `:illegal(why)` or `:not_canonical`. |
-| `is_same(a, b)` | Says whether two patterns are the same up to symmetry. |
-| `compare(a, b)` | Returns a `Nearness`, which has a `distance` and the `symmetry` and `slide` that reach it, or none if the patterns aren't near. |
-| `canonical(pattern)`, `validate(pattern)` | Return the canonical pattern, or just check it, without making a record. |
-| `Key.of(bytes)`, `key.fingerprint(record)` | Make a key from 16 secret bytes, and return a record's 64-bit SipHash-2-4. |
-| `library.add(pattern)`, `library.add_record(bytes)` | Return `:added(id)` or `:duplicate(id)`. |
-| `library.find(pattern)`, `library.with_fingerprint(n)` | Return a pattern's id, or the ids that have a fingerprint. |
-| `library.search(pattern, tolerance)` | Returns a `Match`, which has an `id` and a `nearness`, for each pattern that's near this one and within the tolerance. |
-| `library.group(tolerance)` | Returns the groups of two or more near patterns, each as its ids with its leader first. |
-| `library.records` | The records, by id. A Library lives in memory, so save these, and pass them to `add_record` to load or merge them. |
-
-Two patterns may share a fingerprint by chance, so use one as an index, and not as proof that patterns are the same. `Library` always compares the records too.
-
 ## Nearness
+Two sites may draw one layer in different places on the pallet, or with slightly different gaps. Those are different patterns, and a library keeps both. But you can compare two patterns, search a library for those that are near one, or sort a library into groups.
+
+```stet
+import warehouse/palletprint { Key, Library, Pattern, Placement, Rectangle }
+
+fn row(xs: [Int]) -> Pattern {
+  Pattern {
+    pallet: Rectangle { length: 1200, width: 800 },
+    carton: Rectangle { length: 400, width: 300 },
+    placements: xs.map(x => Placement { x, y: 0, orientation: :lengthwise }),
+  }
+}
+
+fn main() {
+  // The second is 50 cells further along the pallet, and has a gap of 4 between its cartons.
+  (snug, loose) = (row([0, 400]), row([50, 454]))
+  if palletprint.compare(snug, loose) is some(found) {
+    Console.print("{found.distance} {found.symmetry} {found.slide.x}")  // 2 unchanged 52
+  }
+
+  var library = Library.new(Key.of(Random.bytes(16)) else panic("16 bytes make a key"))
+  for pattern in [snug, loose] { _ = library.add(pattern) }
+
+  // Both calls take a tolerance, which is the greatest distance that you'll accept.
+  Console.print("{library.search(loose, 2).map(found => found.id)}")  // [1, 0]
+  Console.print("{library.group(2)}")  // [[0, 1]]
+}
+```
+
 Two patterns can be near only if they have the same pallet, carton and number of cartons. Apply a symmetry to the first, slide its whole layer, even past the pallet's edge, and pair its cartons one to one with those of the second that lie the same way. The error is the largest difference between partners, in x or in y. The *distance* is the least error that any symmetry, slide and pairing give, and the patterns are *near* if four times that is less than the carton's shorter side.
 
 - **Comparing.** Of the ways to reach the distance, `compare` gives the one with the shortest slide, whose length is its x plus its y, ignoring signs. If that ties, it gives the first of `:unchanged`, `:end_for_end`, `:side_to_side` and `:half_turn`.
@@ -138,11 +149,37 @@ A tolerance is in cells, and may be any Int. A negative one finds nothing, and a
 ## Centering
 `encode_centered` slides all of a layer's cartons together, until the margins at the pallet's two ends are as nearly equal as they can be, and so are those at its two sides. A *margin* is the distance from an edge of the pallet to the nearest carton. The result is an ordinary record, which you can decode, fingerprint or pass to `add_record`. No other call centers anything, so to look a centered record up, pass its decoded pattern to `find`.
 
+```stet
+import warehouse/palletprint { Key, Library, Pattern, Placement, Rectangle }
+
+fn main() {
+  corner = Pattern {
+    pallet: Rectangle { length: 1200, width: 800 },
+    carton: Rectangle { length: 400, width: 300 },
+    placements: [
+      Placement { x: 0, y: 0, orientation: :lengthwise },
+      Placement { x: 400, y: 0, orientation: :crosswise },
+    ],
+  }
+
+  record = palletprint.encode_centered(corner)
+  first = palletprint.decode(record).placements[0]
+  Console.print("{first.x} {first.y}")  // 250 200
+
+  // The centered layer is another pattern, so it gets its own id.
+  var library = Library.new(Key.of(Random.bytes(16)) else panic("16 bytes make a key"))
+  _ = library.add(corner)
+  Console.print("{library.add_record(record) == :added(1)}")  // true
+}
+```
+
 If a layer leaves an odd number of cells free, one margin gets the spare cell, and more than one slide is as good. The record is then that of the slide whose canonical list of cartons, described below, comes first. So it's the same wherever the layer was drawn and however it was flipped, and a layer whose margins already differ by just one cell may still be moved by one.
 
 An illegal pattern is refused just as `encode` refuses it, even if a slide would bring all its cartons onto the pallet. A layer with no cartons gives its usual record.
 
 ## The record
+A record has these fields, in this order.
+
 | Size | Field |
 |-|-|
 | 2 bytes each | The pallet's length and width, and the carton's longer and shorter sides |
@@ -155,8 +192,10 @@ Numbers are little-endian, and bits are packed lowest first. x has just enough b
 In the canonical form, the carton's longer side is its length, and a square carton is lengthwise. Cartons are sorted by y, then x, then lengthwise first. Of the four versions' lists, the canonical one is the one that would come first in a dictionary.
 
 ## What's proved
+Stet proves these rules for every input.
+
 **Every call**
-- No input makes a call panic or run forever, short of running out of memory. But building a `Rectangle` with a side that's out of range does panic, as "What's checked at run time" explains.
+- No input makes a call panic or run forever, short of running out of memory. Building a `Rectangle` happens in your own code, and "Data from outside" says when that panics.
 - A pattern is refused exactly when a carton leaves the pallet or two cartons overlap. Any other pattern is *legal*. The refusal names the first carton that leaves the pallet, or if none does, a cell that two cartons cover.
 
 **Records**
@@ -194,21 +233,22 @@ The claims are in palletprint.stet, proofs/laws.stet, library.stet and fingerpri
 - They don't say that a damaged record is refused. If the damage makes it another pattern's record, it decodes as that pattern.
 - They don't say which cell is named if several are covered twice, or which reason a record gets if several are true.
 - They set no limit on time or memory.
+- They don't carry over to your program's own `must not panic`. That line isn't proved if the code under it calls `group`, or makes any call that takes a pattern or decodes a record. Write `must only panic explicitly` instead, which covers your own code. To cover the package too, make its calls from a function of yours that begins with `claim never panics`. Your own `must terminate` is proved as it stands.
 - That an outsider can't build collisions isn't proved. It rests on SipHash, and on your keeping the key secret. Someone who has the key can find a collision in a few billion tries.
 
 ## What's only tested
-- The words of each refusal.
-- That comparing a million cartons and grouping 100,000 patterns are quick. test/large_nearness.stet allows each a minute.
-- That grouping takes under 10 s for 100,000 layers that differ only in which cartons are turned, 100 to a pallet, and for Crowd's 30,000 at tolerances up to 2. test/grouping_speed.stet tries Turned and Crowd, which "Speed" describes. test/grouping_kinds.stet draws others like them, and holds 5,000 turned layers to the same pace.
-- That no job under "Memory" takes more than its first table says to allow. test/readme_memory.sh measures each.
-- That the examples above print what they say, and that `load` notices each flipped bit of an eight-carton record. test/readme_examples.sh runs them.
-- That a program which has a `Key` or a `Library` can't read, print, compare or serialize the key. test/key_stays_secret.sh expects the compiler to refuse each of those, and fails if the key's module offers a new call.
-- That no memory is set aside for a record's cartons if it's too short for its count, or is refused as `:too_many_cartons`.
+These rules have tests, but no proof.
+
+- Each refusal is put in the right words.
+- Comparing a million cartons and grouping 100,000 patterns are quick. test/large_nearness.stet allows each a minute of processor time.
+- Grouping takes under 10 s of processor time for 100,000 layers that differ only in which cartons are turned, 100 to a pallet. It does so too for 30,000 scattered layers of 15 cartons on one pallet, at tolerances up to 2. test/grouping_speed.stet tries one library of each kind. test/grouping_kinds.stet draws others like them, and holds 5,000 turned layers to the same pace.
+- No job under "Memory" takes more than its first table says to allow. test/readme_memory.sh measures each.
+- The examples above print what they say, and `load` notices each flipped bit of an eight-carton record. test/readme_examples.sh runs them.
+- A program that has a `Key` or a `Library` can't read, print, compare or serialize the key. test/key_stays_secret.sh expects the compiler to refuse each of those, and fails if the key's module offers a new call.
+- Another program can prove `claim never panics` and `must terminate` of its calls. test/importer_proofs.sh does that for one small program.
+- No memory is set aside for a record's cartons if it's too short for its count, or is refused as `:too_many_cartons`.
 
 As a check on the claims themselves, the tests also compare the package with a slow model that tries every pairing and every slide, with records and fingerprints that were worked out separately, and with the example in SipHash's paper.
-
-## What's checked at run time
-That a side is 1 to 65,535 is checked in your code, where it builds a `Rectangle`, and it panics there if not. So pass a size that came from outside through `Side.of(n)`, which returns none instead, as "Data from outside" shows.
 
 ## Speed
 All times were measured on one core of a virtual machine with an AMD EPYC (Zen 5) processor, in programs made by `stet build`. They took up to half as long again when its host was busy, and grouping many patterns on one pallet took up to three times as long.
@@ -263,7 +303,7 @@ These are bytes for each carton, at the peak of a process that does just one job
 
 Checking a layer for overlaps also takes 2 bytes for each cell of its pallet's length, which is at most 130 KB.
 
-Grouping holds all the leaders of one pallet, carton and number of cartons at once. So as the last two rows show, allow 30 more bytes for each carton of each further pattern that shares those, and 400 bytes for each pattern in the library. Whole libraries, the first two of which "Speed" describes, took this much:
+Grouping holds all the leaders of one pallet, carton and number of cartons at once. So as the last two rows show, allow 30 more bytes for each carton of each further pattern that shares those, and 400 bytes for each pattern in the library. Whole libraries took this much, where Turned and Crowd are the ones that "Speed" describes:
 
 | Library | To hold it | More, to group it at tolerance 0 |
 |-|-:|-:|
